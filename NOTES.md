@@ -1,0 +1,21 @@
+# Notes
+
+## Open questions
+- **May an engineer release a line early?** The spec has engineers release a line by hand, and also
+  says that a line is released only after its hold and its quiet period. The service frees such a
+  line by itself, so a release by hand that had to wait too would never do anything. It is therefore
+  the one exception: it works at once, records who did it, and leaves the repeat count as it is.
+- **Is an offense ever forgiven?** The spec doesn't say so, and a line's repeat count never falls. A
+  line that stormed often a year ago still gets the ceiling today.
+
+## Rules that must always hold
+1. A bucket's level never goes below zero or above its capacity.
+2. A line is quarantined when it drains its bucket, and never otherwise. A report that's sent twice
+   counts once.
+3. A line's hold is the base hold times two to the power of its repeat count, capped at the ceiling,
+   however often it has offended.
+4. Unless an engineer releases it by hand, a line is released only when its hold has passed and it
+   has stayed under its quiet threshold for the whole quiet period.
+5. A report for a line that's already quarantined never shortens its hold.
+6. An agent's key reports for its own host and does nothing else, and a revoked key does nothing.
+7. Only people whom a lead let in can see the board, release a line or tune the rates.
