@@ -1,0 +1,105 @@
+// One interrupt line: when it's quarantined, for how long, and when it's released.
+import server/store
+import ./bucket { Bucket }
+import ./policy { Policy }
+import ./quiet { QuietRun, Sample }
+
+// `since` and `until` are by the service's clock.
+pub data Hold { since: Moment, until: Moment, quiet: QuietRun? = none }
+
+pub type Line {
+  pub readonly bucket: Bucket,
+  pub readonly offenses: Size = 0,  // how often it has been quarantined, including now
+  pub readonly hold: Hold? = none,
+}
+
+pub Line is store.Row, Equal
+
+pub fn Line.new(policy: Policy) -> Line {
+  claim result.hold is none and result.offenses == 0 and result.bucket.level == policy.capacity
+
+  Line { bucket: Bucket.full(policy.capacity) }
+}
+
+pub fn Line.is_held(self) -> Bool { @hold is not none }
+
+// The line after one more second of its host's. `missed` is the number of seconds just before that
+// one which weren't reported.
+pub fn Line.after_report(self, policy: Policy, sample: Sample, missed: Size, now: Moment) -> Line {
+  // **Quarantine.** A free line is held exactly when it drains its bucket, for the hold that its
+  // repeat count gives.
+  spec tokens = min(@bucket.level + policy.rate * missed, policy.capacity) + policy.rate
+  spec seconds = min(policy.base_hold_seconds * 2.power(@offenses), policy.max_hold_seconds)
+  claim if @hold is none { (result.hold is not none) == (sample.count >= tokens) }
+  claim if @hold is none and result.hold is some(hold) {
+    hold.since == now and hold.until == now + Duration.from_seconds(seconds)
+  }
+
+  claim result.offenses == @offenses + if @hold is none and result.hold is not none { 1 } else { 0 }
+
+  // **No false alarm.** A line that raises less than its rate is never quarantined.
+  claim if @hold is none and sample.count < policy.rate { result.hold is none }
+
+  // **A hold is never shortened,** whatever the report or the policy.
+  claim if @hold is some(was) {
+    if result.hold is some(hold) { hold.until == was.until } else { now >= was.until }
+  }
+
+  claim result.bucket.capacity == policy.capacity
+
+  bucket = @bucket.resized(policy.capacity)
+    .after_idling(policy.rate, missed)
+    .after_second(policy.rate, sample.count)
+
+  if @hold is some(was) {
+    hold = Hold { ..was, quiet: quiet.run_after(was.quiet, sample, policy.quiet_threshold) }
+    if hold.is_served(policy, now) { return @released(policy) }
+    return Line { ..self, bucket, hold }
+  }
+
+  if not bucket.is_drained() { return Line { ..self, bucket } }
+  until = now + Duration.from_seconds(policy.hold_seconds(@offenses))
+  Line { ..self, bucket, offenses: @offenses + 1, hold: Hold { since: now, until } }
+}
+
+// The quiet run has to reach the end of the hold too. Otherwise a backlog of old reports, sent
+// after an outage, could release a line that has been storming since.
+fn Hold.is_served(self, policy: Policy, now: Moment) -> Bool {
+  run = @quiet else return false
+  now >= @until
+    and Moment.from_seconds(run.last) >= @until
+    and run.seconds() >= policy.quiet_seconds
+}
+
+// The bucket starts full, or the storm that was just paid for could count as the next offense too.
+fn Line.released(self, policy: Policy) -> Line {
+  Line { ..self, bucket: Bucket.full(policy.capacity), hold: none }
+}
+
+spec fn Line.is_true_to(self, counts: Map<Int, Int>) -> Bool {
+  if @hold is some(hold) and hold.quiet is some(run) { run.is_true_to(counts) }
+}
+
+// **Release.** Let `counts` be what the line really raised in each second. A new line is true to
+// it, each report keeps it so, and a report releases such a line only if every second of the quiet
+// period was under the threshold.
+pub proof fn is_released_only_when_quiet(
+  counts: Map<Int, Int>,
+  line: Line,
+  policy: Policy,
+  sample: Sample,
+  missed: Size,
+  now: Moment,
+  next: Line,
+) {
+  require line.is_true_to(counts), counts.get(sample.second) == some(sample.count)
+  require next == line.after_report(policy, sample, missed, now)
+
+  claim Line.new(policy).is_true_to(counts)
+  claim next.is_true_to(counts)
+  claim if line.hold is not none and next.hold is none {
+    every second in sample.second - policy.quiet_seconds + 1..=sample.second {
+      counts.get(second) is some(count) and count < policy.quiet_threshold
+    }
+  }
+}
