@@ -7,14 +7,17 @@ import system
 import server/auth
 import server/config
 import server/http
+import server/mail
 import server/members
 import server/saved_state
 import ./accounts
 import ./hosts
+import ./passwords
 import ./state { database, lead_role }
 
 fn add_routes(edit router: http.Router<Text>) {
   accounts.add_routes(edit router)
+  passwords.add_routes(edit router)
   hosts.add_routes(edit router)
   router.health("/healthz", () => true)
 }
@@ -31,19 +34,23 @@ pub fn main() {
 
   // Check the settings first, since opening the data may upgrade it, and that can't be undone.
   http_config.validate(host)
+  letterhead = passwords.read_letterhead()
+  _ = passwords.open_relay()
   store_options = saved_state.Options { members: members.Options { names: :emails } }
   with saved_state.Store = database.open(store_options) {
     members.add_admin_from_env("LEAD_EMAIL", "LEAD_PASSWORD", database, role: lead_role)
     cores.each(config.core_count(port), _ => {
-      http.serve(
-        host,
-        port,
-        http_config,
-        sign_in,
-        http.coded_errors,
-        add_routes,
-        store: database.upkeep(),
-      )
+      with mail.Transport = passwords.open_relay(), settings.Given = settings.give(letterhead) {
+        http.serve(
+          host,
+          port,
+          http_config,
+          sign_in,
+          http.coded_errors,
+          add_routes,
+          store: database.upkeep(),
+        )
+      }
     })
   }
 }

@@ -1,12 +1,21 @@
 // Helpers for the tests that run the real server on a simulated network, disk and clock.
 import json
-import server/scenarios { Reply, TestClient, anonymous, as_user }
+import server/scenarios {
+  Reply, TestClient, anonymous, as_user, becomes_true, checkpoint, last_as_reply,
+  mail_relay_address,
+}
 import ./main
 
 pub fn with_server(scene: fn()) {
   scenarios.run(
     main.main,
-    settings: ["LEAD_EMAIL=lead@example.com", "LEAD_PASSWORD=lead password"],
+    settings: [
+      "LEAD_EMAIL=lead@example.com",
+      "LEAD_PASSWORD=lead password",
+      "PUBLIC_URL=https://desk.example.com/",
+      "MAIL_FROM=desk@example.com",
+      "SMTP={mail_relay_address("smtp")}",
+    ],
     scene,
   )
 }
@@ -18,6 +27,21 @@ pub fn try_login(name: Str, password: Str) -> Reply {
 
 pub fn log_in(name: Str) -> TestClient {
   as_user(name).with_login(try_login(name, "{name} password"))
+}
+
+// Calls `ask`, and returns the code in the link that's then mailed to this person.
+pub fn mailed_code(name: Str, ask: fn()) -> Text {
+  since = checkpoint()
+  ask()
+  to = "MAIL {name}@example.com"
+  expect becomes_true(20s, () => not since.outgoing_calls(to).is_empty())
+  body = last_as_reply(since.outgoing_calls(to)).body
+  code = body.cut_text("https://desk.example.com/reset?code=").1 else panic("the mail has no link")
+  code.trim()
+}
+
+pub fn choose_password(code: Str, password: Str) -> Reply {
+  anonymous().post("/reset", "code={code}&password={password.percent_encode()}", :form)
 }
 
 pub fn add_host(lead: TestClient, name: Str) -> Reply {

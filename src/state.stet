@@ -14,6 +14,7 @@ pub const database = saved_state.Database<State>.new()
 
 pub State is saved_state.Stored {
   keeps_members = true
+  keeps_jobs = true
 
   // The routes refuse these things themselves. The rules are for the day that one has a bug.
   fn rules(before: State, after: State, edit tx: Tx) {
