@@ -19,3 +19,8 @@
 5. A report for a line that's already quarantined never shortens its hold.
 6. An agent's key reports for its own host and does nothing else, and a revoked key does nothing.
 7. Only people whom a lead let in can see the board, release a line or tune the rates.
+
+## Other rules
+- A lead can remove anyone but themselves. That withdraws the person's invitations that haven't been
+  accepted, and leaves the engineers who have.
+- Inviting someone again before they've accepted sends a new link, and ends the old one.

@@ -13,11 +13,13 @@ import server/saved_state
 import ./accounts
 import ./hosts
 import ./passwords
+import ./people
 import ./state { database, lead_role }
 
 fn add_routes(edit router: http.Router<Text>) {
   accounts.add_routes(edit router)
   passwords.add_routes(edit router)
+  people.add_routes(edit router)
   hosts.add_routes(edit router)
   router.health("/healthz", () => true)
 }
@@ -30,7 +32,7 @@ pub fn main() {
   system.private_file_modes()  // so that this machine's other users can't read what it saves
   host = settings.host("HOST") else "127.0.0.1"
   port = settings.port("PORT") else 8080
-  http_config = http.Config { max_body: 65_536, staff_role: lead_role }
+  http_config = http.Config { max_body: 65_536, staff_role: lead_role, logged_params: ["id"] }
 
   // Check the settings first, since opening the data may upgrade it, and that can't be undone.
   http_config.validate(host)

@@ -44,6 +44,8 @@ fn send_links() {
     database,
     code => "To choose a new password, open this link within an hour:\n\n{site}/reset?code={code}\n",
     subject: "Your password for the quarantine desk",
+    invitation_text: code => "To choose your password, open this link within a week:\n\n{site}/reset?code={code}\n",
+    invitation_subject: "You're invited to the quarantine desk",
   )
 }
 

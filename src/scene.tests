@@ -44,6 +44,19 @@ pub fn choose_password(code: Str, password: Str) -> Reply {
   anonymous().post("/reset", "code={code}&password={password.percent_encode()}", :form)
 }
 
+pub fn send_invitation(lead: TestClient, name: Str) -> Reply {
+  lead.post("/people", json.object().put("name", "{name}@example.com").finish())
+}
+
+// Invites an engineer, who accepts and logs in.
+pub fn new_engineer(lead: TestClient, name: Str) -> TestClient {
+  code = mailed_code(name, () => { expect send_invitation(lead, name).status() == 201 })
+  expect choose_password(code, "{name} password").status() == 200
+  log_in(name)
+}
+
+pub fn id_of(name: Str) -> Text { try_login(name, "{name} password").text_at("id") }
+
 pub fn add_host(lead: TestClient, name: Str) -> Reply {
   lead.post("/hosts", json.object().put("name", name).finish())
 }

@@ -1,0 +1,8 @@
+// How a client asks for one page of a list.
+import server/http
+
+pub type PageSize = Int where 1 <= it <= 1000
+
+// `from` is the `next` of the page before.
+pub data Wanted { from: Text = "", limit: PageSize = 200 }
+pub Wanted is http.Query
