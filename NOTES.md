@@ -24,3 +24,5 @@
 - A lead can remove anyone but themselves. That withdraws the person's invitations that haven't been
   accepted, and leaves the engineers who have.
 - Inviting someone again before they've accepted sends a new link, and ends the old one.
+- A key belongs to its host, and keeps working when the lead who made it leaves. A host may have
+  several at once, so that one can be replaced without a gap.

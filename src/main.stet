@@ -11,6 +11,7 @@ import server/mail
 import server/members
 import server/saved_state
 import ./accounts
+import ./agent_keys
 import ./hosts
 import ./passwords
 import ./people
@@ -21,6 +22,7 @@ fn add_routes(edit router: http.Router<Text>) {
   passwords.add_routes(edit router)
   people.add_routes(edit router)
   hosts.add_routes(edit router)
+  agent_keys.add_routes(edit router)
   router.health("/healthz", () => true)
 }
 
@@ -32,7 +34,11 @@ pub fn main() {
   system.private_file_modes()  // so that this machine's other users can't read what it saves
   host = settings.host("HOST") else "127.0.0.1"
   port = settings.port("PORT") else 8080
-  http_config = http.Config { max_body: 65_536, staff_role: lead_role, logged_params: ["id"] }
+  http_config = http.Config {
+    max_body: 65_536,
+    staff_role: lead_role,
+    logged_params: ["id", "host"],
+  }
 
   // Check the settings first, since opening the data may upgrade it, and that can't be undone.
   http_config.validate(host)
