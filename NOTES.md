@@ -26,3 +26,12 @@
 - Inviting someone again before they've accepted sends a new link, and ends the old one.
 - A key belongs to its host, and keeps working when the lead who made it leaves. A host may have
   several at once, so that one can be replaced without a gap.
+- A hold runs by the service's clock, from when the storm's report arrives. It ends with the first
+  report whose own second is past it too, so a host whose clock is slow waits that much longer.
+- More storming during a hold isn't a new offense, and doesn't lengthen the hold. It only starts the
+  quiet period again. The quiet period may fall inside the hold.
+- A second that wasn't reported refills the buckets, but isn't quiet. So the lines of a host whose
+  agent has stopped stay quarantined.
+- A line that's released starts with a full bucket.
+- If the service's clock is set back past a host's last report by over a minute, that host's next
+  report is counted as if it were the first.

@@ -15,6 +15,7 @@ import ./agent_keys
 import ./hosts
 import ./passwords
 import ./people
+import ./reports
 import ./state { database, lead_role }
 
 fn add_routes(edit router: http.Router<Text>) {
@@ -23,6 +24,7 @@ fn add_routes(edit router: http.Router<Text>) {
   people.add_routes(edit router)
   hosts.add_routes(edit router)
   agent_keys.add_routes(edit router)
+  reports.add_routes(edit router)
   router.health("/healthz", () => true)
 }
 

@@ -2,7 +2,7 @@
 import json
 import server/scenarios {
   Reply, TestClient, anonymous, as_user, becomes_true, checkpoint, last_as_reply,
-  mail_relay_address,
+  mail_relay_address, wait,
 }
 import ./main
 
@@ -59,4 +59,41 @@ pub fn id_of(name: Str) -> Text { try_login(name, "{name} password").text_at("id
 
 pub fn add_host(lead: TestClient, name: Str) -> Reply {
   lead.post("/hosts", json.object().put("name", name).finish())
+}
+
+// Adds a host, and returns its agent.
+pub fn new_agent(lead: TestClient, host: Str) -> TestClient {
+  expect add_host(lead, host).status() == 201
+  key = lead.post("/hosts/{host}/keys", "\{}").text_at("key")
+  as_user(host).with_header("authorization", "Bearer {key}")
+}
+
+// This drains a full bucket under the policy that a fleet starts with.
+pub const storm = 300_000
+
+pub fn this_second() -> Int { checkpoint().at / 1000 }
+
+pub fn report_body(second: Int, counts: [(Str, Int)]) -> Text {
+  var fields = json.object()
+  for (line, count) in counts { fields = fields.put(line, count) }
+  json.object().put("second", second).object("counts", fields).finish()
+}
+
+// Waits for the next second, reports it, and returns the lines to mask, with commas between them.
+pub fn tick(agent: TestClient, counts: [(Str, Int)]) -> Text {
+  wait(Duration.from_ms(1100 - checkpoint().at % 1000))
+  mask_in(agent.post("/reports", report_body(this_second(), counts)))
+}
+
+pub fn mask_in(reply: Reply) -> Text {
+  List.filled_by(reply.int_at("mask.size"), i => reply.text_at("mask.{i}")).join(",")
+}
+
+// Reports silence until nothing is masked, and returns how many seconds that took.
+pub fn seconds_to_release(agent: TestClient) -> Int {
+  for seconds in 1..200 {
+    if tick(agent, []) == "" { return seconds }
+  }
+
+  panic("the line was never released")
 }

@@ -1,0 +1,108 @@
+import tasks
+import server/scenarios { anonymous, move_clock, wait }
+import ./scene {
+  log_in, mask_in, new_agent, report_body, seconds_to_release, storm, this_second, tick,
+  with_server,
+}
+
+with scenarios
+
+test "a storming line is masked for its hold, and for twice as long the next time" {
+  with_server(() => {
+    agent = new_agent(log_in("lead"), "db1")
+    expect tick(agent, [("nic", storm - 1), ("disk", storm)]) == "disk"
+
+    // The hold began a moment after its report's second ended, so it takes one report more.
+    expect seconds_to_release(agent) == 31
+    expect tick(agent, [("disk", storm)]) == "disk"
+    expect seconds_to_release(agent) == 61
+  })
+}
+
+test "an agent's silence doesn't count as quiet" {
+  with_server(() => {
+    agent = new_agent(log_in("lead"), "db1")
+    _ = tick(agent, [("disk", storm)])
+    for _ in 0..9 { _ = tick(agent, []) }
+    wait(5m)
+    expect seconds_to_release(agent) == 10
+  })
+}
+
+test "copies of a report that arrive at once count once" {
+  with_server(() => {
+    agent = new_agent(log_in("lead"), "db1")
+    second = this_second()
+    body = report_body(second, [("nic", 200_000)])
+    replies = simulate(only: [], () => tasks.map_index(3, _ => agent.post("/reports", body)))
+    expect replies.count(reply => reply.json_at("counted") == "true") == 1
+    expect replies.all(reply => mask_in(reply) == "")
+
+    older = agent.post("/reports", report_body(second - 1, [("nic", storm)]))
+    expect older.json_at("counted") == "false" and mask_in(older) == ""
+  })
+}
+
+test "reports that were delayed and arrive together aren't a storm" {
+  with_server(() => {
+    agent = new_agent(log_in("lead"), "db1")
+    now = this_second()
+    for second in now - 20..now {
+      expect mask_in(agent.post("/reports", report_body(second, [("nic", 50_000)]))) == ""
+    }
+  })
+}
+
+test "a wrong clock doesn't leave a host unguarded once it's put right" {
+  with_server(() => {
+    agent = new_agent(log_in("lead"), "db1")
+    skewed = agent.post("/reports", report_body(this_second() + each(-3600, 3600), []))
+    expect skewed.status() == 400 and skewed.text_at("error") == "clock_skew"
+
+    // Now the service's clock is wrong too.
+    move_clock(1h)
+    _ = tick(agent, [])
+    move_clock(-1h)
+    expect tick(agent, [("disk", storm)]) == "disk"
+  })
+}
+
+test "a bad report is refused, and the largest count isn't" {
+  with_server(() => {
+    agent = new_agent(log_in("lead"), "db1")
+    for counts in [`{"a":-1}`, `{"a":1.5}`, `{"":1}`, `{"a/b":1}`, `{"a":1,"a":2}`] {
+      expect agent.post("/reports", "\{\"second\":{this_second()},\"counts\":{counts}}").status()
+        == 400
+    }
+
+    expect tick(agent, [("a", Int.max_value())]) == "a"
+  })
+}
+
+test "a key reports for its own host, until it's revoked" {
+  with_server(() => {
+    lead = log_in("lead")
+    (first, second) = (new_agent(lead, "db1"), new_agent(lead, "db10"))
+    expect tick(second, [("disk", storm)]) == "disk"
+    expect tick(first, [("disk", 0)]) == ""
+
+    id = lead.get("/hosts/db1/keys").text_at("keys.0.id")
+    expect lead.delete("/hosts/db1/keys/{id}").status() == 204
+    for client in [first, lead, anonymous()] {
+      expect client.post("/reports", report_body(this_second(), [])).status() == 401
+    }
+  })
+}
+
+test "whatever fails, a line that the agent was told to mask stays masked" {
+  with_server(() => {
+    agent = new_agent(log_in("lead"), "db1")
+    second = this_second()
+    body = report_body(second, [("disk", storm), ("nic", 200_000)])
+    first = simulate(() => agent.post("/reports", body))
+
+    retry = agent.post("/reports", body)
+    if first.end is :status(200) { expect retry.json_at("counted") == "false" }
+    expect mask_in(retry) == "disk"
+  })
+}
