@@ -12,6 +12,7 @@ import server/members
 import server/saved_state
 import ./accounts
 import ./agent_keys
+import ./board
 import ./hosts
 import ./passwords
 import ./people
@@ -25,6 +26,7 @@ fn add_routes(edit router: http.Router<Text>) {
   hosts.add_routes(edit router)
   agent_keys.add_routes(edit router)
   reports.add_routes(edit router)
+  board.add_routes(edit router)
   router.health("/healthz", () => true)
 }
 

@@ -25,9 +25,15 @@ pub type State {
   pub hosts: store.Table<Text, Host> = store.Table(),
   pub lines: store.Table<LineKey, Line, store.InMemory, LineIndexes> = store.Table(),
   pub inviters: store.Table<Text, Text> = store.Table(),  // the lead who invited each engineer
+
+  // This is one row and not a plain field, whose changes would wake every stream.
+  versions: store.Table<Text, Int> = store.Table(),
 }
 
 pub State is store.Tables
+
+// This rises whenever a line joins or leaves the board.
+pub fn State.board_version(self) -> Int { @versions.get("board") else 0 }
 
 pub const database = saved_state.Database<State>.new()
 
@@ -35,10 +41,19 @@ pub State is saved_state.Stored {
   keeps_members = true
   keeps_jobs = true
 
+  // Counting here covers every route that can change the board.
+  fn add_to_change(before: State, edit after: State, edit _tx: Tx) {
+    same_board = after.lines.all_changes(before.lines, (_, was, now) => {
+      (was?.hold is none) == (now?.hold is none)
+    })
+
+    if not same_board { after.versions.put("board", before.board_version() + 1) }
+  }
+
   // The routes refuse these things themselves. The rules are for the day that one has a bug.
   fn rules(before: State, after: State, edit tx: Tx) {
     // A new table won't compile until it's listed here.
-    State { hosts, lines, inviters: _ } = after
+    State { hosts, lines, inviters: _, versions: _ } = after
 
     same_hosts = hosts.all_changes(before.hosts, (_, was, now) => (was is none) == (now is none))
     tx.guard_rule("only a lead adds or removes a host", same_hosts or tx.role >= lead_role)

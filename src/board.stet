@@ -1,0 +1,63 @@
+// What engineers watch: the board of quarantined lines, and each host's lines.
+import error
+import json { Json }
+import server/http { Request, SignedIn }
+import server/updates
+import server/verbs { Verbs }
+import ./line { Line }
+import ./paging { Wanted }
+import ./state { database, LineKey }
+
+pub fn add_routes(edit router: http.Router<Text>) {
+  router.read("GET /board", show_board)
+  router.stream("GET /board/events", watch)
+  router.read("GET /hosts/:host/lines", list_lines)
+  router.read("GET /hosts/:host/lines/:line", show_line)
+}
+
+pub data HoldView { since: Moment, until: Moment, quiet_for_seconds: Int }
+
+pub data LineView { host: Text, line: Text, level: Int, offenses: Int, hold: HoldView? }
+pub LineView is Json { writes_null = true }
+
+data Lines is Json { lines: List<LineView>, next: Text? }
+
+pub fn view(key: LineKey, line: Line) -> LineView {
+  LineView {
+    host: key.0,
+    line: key.1,
+    level: line.bucket.level,
+    offenses: line.offenses,
+    hold: line.hold.map(hold => HoldView {
+      since: hold.since,
+      until: hold.until,
+      quiet_for_seconds: hold.quiet?.seconds() else 0,
+    }),
+  }
+}
+
+fn show_board(_: SignedIn<Text>, request: Request, wanted: Wanted) -> Lines {
+  database.read(request, state => {
+    held = state.lines.all_by(it => it.held)
+    page = held.page(wanted.from, wanted.limit, (key, line) => view(key, line))
+    Lines { lines: page.items, next: page.next }
+  })
+}
+
+// Sends `changed` at once, and again whenever a line joins or leaves the board.
+fn watch(caller: SignedIn<Text>, edit out: http.Stream, request: Request) {
+  updates.notify_on_change(request, caller.id, edit out, () => database.state().board_version())
+}
+
+fn list_lines(_: SignedIn<Text>, request: Request, host: Str, wanted: Wanted) -> Lines {
+  database.read(request, state => {
+    _ = error.found(state.hosts.get(host))
+    page =
+      state.lines.all().under(host).page(wanted.from, wanted.limit, (key, line) => view(key, line))
+    Lines { lines: page.items, next: page.next }
+  })
+}
+
+fn show_line(_: SignedIn<Text>, request: Request, host: Str, line: Str) -> LineView {
+  database.read(request, state => view((host, line), error.found(state.lines.get((host, line)))))
+}

@@ -1,0 +1,66 @@
+import server/scenarios { anonymous, power_loss, start }
+import ./scene { log_in, new_agent, new_engineer, seconds_to_release, storm, tick, with_server }
+
+with scenarios
+
+test "the board lists just the quarantined lines, in pages, and survives a power failure" {
+  with_server(() => {
+    lead = log_in("lead")
+    ann = new_engineer(lead, "ann")
+    (db, web) = (new_agent(lead, "db1"), new_agent(lead, "web1"))
+    _ = tick(web, [("nic", storm)])
+    _ = tick(db, [("disk", storm), ("nic", 60_000)])
+    _ = tick(db, [("nic", 60_000)])
+    power_loss()
+    start([])
+
+    first = ann.get("/board?limit=1")
+    expect first.text_at("lines.0.host") == "db1" and first.text_at("lines.0.line") == "disk"
+    expect first.int_at("lines.0.offenses") == 1
+    expect first.int_at("lines.0.hold.quiet_for_seconds") == 1
+    rest = ann.get("/board?from={first.text_at("next")}")
+    expect rest.int_at("lines.size") == 1 and rest.text_at("lines.0.host") == "web1"
+
+    expect ann.get("/hosts/db1/lines").int_at("lines.size") == 2
+    nic = ann.get("/hosts/db1/lines/nic")
+    expect nic.int_at("level") == 230_000 and nic.json_at("hold") == "null"
+    expect ann.get("/hosts/db1/lines/usb").status() == 404
+    expect ann.get("/hosts/db2/lines").status() == 404
+  })
+}
+
+test "a line whose name has punctuation can be looked up" {
+  with_server(() => {
+    lead = log_in("lead")
+    name = each("PCIe PME", "ahci[0000:00:17.0]", "a%2Fb?#;", "...", " ")
+    _ = tick(new_agent(lead, "db1"), [(name, 0)])
+    expect lead.get("/hosts/db1/lines/{name.percent_encode()}").text_at("line") == name
+  })
+}
+
+test "a watcher hears when a line is held or released, and not of other reports" {
+  with_server(() => {
+    lead = log_in("lead")
+    agent = new_agent(lead, "db1")
+    live = lead.stream("/board/events")
+    expect live.read_for(2s).size == 1
+
+    _ = tick(agent, [("nic", 60_000)])
+    expect live.read_for(2s).is_empty()
+
+    _ = tick(agent, [("disk", storm)])
+    expect live.read_for(2s).size == 1 and lead.get("/board").int_at("lines.size") == 1
+
+    _ = seconds_to_release(agent)
+    expect live.read_for(2s).size == 1 and lead.get("/board").int_at("lines.size") == 0
+  })
+}
+
+test "neither a stranger nor an agent sees the board" {
+  with_server(() => {
+    for client in [anonymous(), new_agent(log_in("lead"), "db1")] {
+      expect client.get("/board").status() == 401
+      expect client.stream("/board/events").response.status() == 401
+    }
+  })
+}
