@@ -17,7 +17,18 @@ pub fn add_routes(edit router: http.Router<Text>) {
 
 pub data HoldView { since: Moment, until: Moment, quiet_for_seconds: Int }
 
-pub data LineView { host: Text, line: Text, level: Int, offenses: Int, hold: HoldView? }
+pub data ReleaseView { at: Moment, by: Text? }
+pub ReleaseView is Json { writes_null = true }
+
+pub data LineView {
+  host: Text,
+  line: Text,
+  level: Int,
+  offenses: Int,
+  hold: HoldView?,
+  last_release: ReleaseView?,
+}
+
 pub LineView is Json { writes_null = true }
 
 data Lines is Json { lines: List<LineView>, next: Text? }
@@ -33,6 +44,7 @@ pub fn view(key: LineKey, line: Line) -> LineView {
       until: hold.until,
       quiet_for_seconds: hold.quiet?.seconds() else 0,
     }),
+    last_release: line.last_release.map(release => ReleaseView { at: release.at, by: release.by }),
   }
 }
 

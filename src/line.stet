@@ -7,10 +7,14 @@ import ./quiet { QuietRun, Sample }
 // `since` and `until` are by the service's clock.
 pub data Hold { since: Moment, until: Moment, quiet: QuietRun? = none }
 
+// `by` is the engineer who released the line by hand, if one did.
+pub data Release { at: Moment, by: Text? }
+
 pub type Line {
   pub readonly bucket: Bucket,
   pub readonly offenses: Size = 0,  // how often it has been quarantined, including now
   pub readonly hold: Hold? = none,
+  pub readonly last_release: Release? = none,
 }
 
 pub Line is store.Row, Equal
@@ -53,7 +57,7 @@ pub fn Line.after_report(self, policy: Policy, sample: Sample, missed: Size, now
 
   if @hold is some(was) {
     hold = Hold { ..was, quiet: quiet.run_after(was.quiet, sample, policy.quiet_threshold) }
-    if hold.is_served(policy, now) { return @released(policy) }
+    if hold.is_served(policy, now) { return @released(policy, Release { at: now, by: none }) }
     return Line { ..self, bucket, hold }
   }
 
@@ -71,9 +75,19 @@ fn Hold.is_served(self, policy: Policy, now: Moment) -> Bool {
     and run.seconds() >= policy.quiet_seconds
 }
 
+// The one way out of quarantine that doesn't wait. Returns none if the line isn't held.
+pub fn Line.released_by_hand(self, policy: Policy, engineer: Str, now: Moment) -> Line? {
+  claim (result is none) == (@hold is none)
+  claim if result is some(line) {
+    line.hold is none and line.offenses == @offenses and line.last_release?.by == some(engineer)
+  }
+
+  if @is_held() { @released(policy, Release { at: now, by: engineer }) } else { none }
+}
+
 // The bucket starts full, or the storm that was just paid for could count as the next offense too.
-fn Line.released(self, policy: Policy) -> Line {
-  Line { ..self, bucket: Bucket.full(policy.capacity), hold: none }
+fn Line.released(self, policy: Policy, take release: Release) -> Line {
+  Line { ..self, bucket: Bucket.full(policy.capacity), hold: none, last_release: release }
 }
 
 spec fn Line.is_true_to(self, counts: Map<Int, Int>) -> Bool {

@@ -13,6 +13,7 @@ import server/saved_state
 import ./accounts
 import ./agent_keys
 import ./board
+import ./controls
 import ./hosts
 import ./passwords
 import ./people
@@ -27,6 +28,7 @@ fn add_routes(edit router: http.Router<Text>) {
   agent_keys.add_routes(edit router)
   reports.add_routes(edit router)
   board.add_routes(edit router)
+  controls.add_routes(edit router)
   router.health("/healthz", () => true)
 }
 
