@@ -35,3 +35,7 @@
 - A line that's released starts with a full bucket.
 - If the service's clock is set back past a host's last report by over a minute, that host's next
   report is counted as if it were the first.
+- Tuning never changes a hold that has begun. The other numbers apply from the host's next report. A
+  smaller capacity spills tokens, a larger one has to fill, and a quiet period starts again if it has
+  a second that's no longer under the threshold.
+- A line that hasn't been reported yet can be tuned, which adds it.

@@ -6,6 +6,7 @@ import server/updates
 import server/verbs { Verbs }
 import ./line { Line }
 import ./paging { Wanted }
+import ./policy { Policy }
 import ./state { database, LineKey }
 
 pub fn add_routes(edit router: http.Router<Text>) {
@@ -24,20 +25,25 @@ pub data LineView {
   host: Text,
   line: Text,
   level: Int,
+  capacity: Int,
   offenses: Int,
   hold: HoldView?,
   last_release: ReleaseView?,
+  own_policy: Policy?,
 }
 
 pub LineView is Json { writes_null = true }
 
 data Lines is Json { lines: List<LineView>, next: Text? }
 
-pub fn view(key: LineKey, line: Line) -> LineView {
+pub fn view(key: LineKey, line: Line, fleet_policy: Policy) -> LineView {
+  // A stored bucket takes a new capacity at its host's next report.
+  bucket = line.bucket.resized(line.policy(fleet_policy).capacity)
   LineView {
     host: key.0,
     line: key.1,
-    level: line.bucket.level,
+    level: bucket.level,
+    capacity: bucket.capacity,
     offenses: line.offenses,
     hold: line.hold.map(hold => HoldView {
       since: hold.since,
@@ -45,13 +51,14 @@ pub fn view(key: LineKey, line: Line) -> LineView {
       quiet_for_seconds: hold.quiet?.seconds() else 0,
     }),
     last_release: line.last_release.map(release => ReleaseView { at: release.at, by: release.by }),
+    own_policy: line.own_policy,
   }
 }
 
 fn show_board(_: SignedIn<Text>, request: Request, wanted: Wanted) -> Lines {
   database.read(request, state => {
     held = state.lines.all_by(it => it.held)
-    page = held.page(wanted.from, wanted.limit, (key, line) => view(key, line))
+    page = held.page(wanted.from, wanted.limit, (key, line) => view(key, line, state.policy))
     Lines { lines: page.items, next: page.next }
   })
 }
@@ -64,12 +71,16 @@ fn watch(caller: SignedIn<Text>, edit out: http.Stream, request: Request) {
 fn list_lines(_: SignedIn<Text>, request: Request, host: Str, wanted: Wanted) -> Lines {
   database.read(request, state => {
     _ = error.found(state.hosts.get(host))
-    page =
-      state.lines.all().under(host).page(wanted.from, wanted.limit, (key, line) => view(key, line))
+    page = state.lines.all()
+      .under(host)
+      .page(wanted.from, wanted.limit, (key, line) => view(key, line, state.policy))
     Lines { lines: page.items, next: page.next }
   })
 }
 
 fn show_line(_: SignedIn<Text>, request: Request, host: Str, line: Str) -> LineView {
-  database.read(request, state => view((host, line), error.found(state.lines.get((host, line)))))
+  database.read(
+    request,
+    state => view((host, line), error.found(state.lines.get((host, line))), state.policy),
+  )
 }

@@ -1,23 +1,70 @@
-// What engineers can do to a line.
+// What engineers can change: they release lines by hand, and tune the policies.
 import error
 import server/http { Request, Response, SignedIn }
 import server/verbs { Verbs }
 import ./board
-import ./policy { first_policy }
+import ./line { Line }
+import ./names { LineName }
+import ./policy { Policy }
 import ./state { database }
 
 pub fn add_routes(edit router: http.Router<Text>) {
   router.write("POST /hosts/:host/lines/:line/release", release)
+  router.read("GET /policy", show_fleet_policy)
+
+  // allow(mass-assignment): engineers set every field of a policy
+  router.write("PUT /policy", tune_fleet)
+
+  // allow(mass-assignment): engineers set every field of a policy
+  router.write("PUT /hosts/:host/lines/:line/policy", tune_line)
+  router.write("DELETE /hosts/:host/lines/:line/policy", untune_line)
 }
 
 fn release(caller: SignedIn<Text>, request: Request, host: Str, line: Str) -> Response {
   database.write(request, caller, (state, tx) => {
     engineer = tx.members.get(tx.user_id) else fail error.forbidden()
     held = error.found(state.lines.get((host, line)))
-    freed = held.released_by_hand(first_policy, engineer.name, tx.now)
+    freed = held.released_by_hand(held.policy(state.policy), engineer.name, tx.now)
       else fail error.conflict("That line isn't quarantined.", code: "not_held")
     state.lines.put((host, line), freed)
     tx.log_after_commit("released line {line} of {host} by hand, for {engineer.id}")
-    http.json_of(200, board.view((host, line), freed))
+    http.json_of(200, board.view((host, line), freed, state.policy))
+  })
+}
+
+fn show_fleet_policy(_: SignedIn<Text>) -> Policy { database.state().policy }
+
+fn tune_fleet(caller: SignedIn<Text>, request: Request, policy: Policy) -> Response {
+  database.write(request, caller, (state, _) => {
+    state.policy = policy
+    http.json_of(200, policy)
+  })
+}
+
+// This adds a line that hasn't been reported yet, so that a busy device can be given room before
+// its first report would quarantine it.
+fn tune_line(
+  caller: SignedIn<Text>,
+  request: Request,
+  host: Str,
+  line: LineName,
+  policy: Policy,
+) -> Response {
+  database.write(request, caller, (state, _) => {
+    _ = error.found(state.hosts.get(host))
+    var tuned = state.lines.get((host, line)) else Line.new(policy)
+    tuned.own_policy = policy
+    state.lines.put((host, line), tuned)
+    http.json_of(200, board.view((host, line), tuned, state.policy))
+  })
+}
+
+fn untune_line(caller: SignedIn<Text>, request: Request, host: Str, line: Str) -> Response {
+  database.write(request, caller, (state, _) => {
+    if not state.lines.update((host, line), row => { row.own_policy = none }) {
+      fail error.not_found()
+    }
+
+    http.empty(204)
   })
 }

@@ -1,5 +1,7 @@
+import json
 import tasks
 import server/scenarios { TestClient }
+import ./policy { first_policy }
 import ./scene { log_in, new_agent, new_engineer, seconds_to_release, storm, tick, with_server }
 
 with scenarios
@@ -37,5 +39,48 @@ test "when two people release a line at once, one of them does it" {
     _ = tick(new_agent(lead, "db1"), [("disk", storm)])
     statuses = simulate(only: [], () => tasks.map_index(2, i => release_disk(people[i])))
     expect statuses.sorted() == [200, 409]
+  })
+}
+
+test "a line follows its own policy if it has one, and otherwise the fleet's" {
+  with_server(() => {
+    lead = log_in("lead")
+    (ann, agent) = (new_engineer(lead, "ann"), new_agent(lead, "db1"))
+    expect ann.get("/policy").body == json.encode(first_policy)
+    expect ann.put("/hosts/db2/lines/nic/policy", json.encode(first_policy)).status() == 404
+    expect ann.put("/hosts/db1/lines/nic/policy", json.encode(first_policy)).status() == 200
+
+    strict = json.encode(Policy { ..first_policy, rate: 10, capacity: 20 })
+    expect ann.put("/policy", strict).status() == 200 and lead.get("/policy").body == strict
+    expect tick(agent, [("disk", 30), ("nic", 30)]) == "disk"
+
+    expect ann.delete("/hosts/db1/lines/nic/policy").status() == 204
+    nic = ann.get("/hosts/db1/lines/nic")
+    expect nic.int_at("level") == 20 and nic.int_at("capacity") == 20
+    expect tick(agent, [("nic", 30)]) == "disk,nic"
+  })
+}
+
+test "tuning doesn't shorten a hold that has begun" {
+  with_server(() => {
+    lead = log_in("lead")
+    agent = new_agent(lead, "db1")
+    _ = tick(agent, [("disk", storm)])
+    lax = Policy { ..first_policy, base_hold_seconds: 1, max_hold_seconds: 1, quiet_seconds: 1 }
+    expect lead.put(each("/policy", "/hosts/db1/lines/disk/policy"), json.encode(lax)).status()
+      == 200
+    expect seconds_to_release(agent) == 31
+  })
+}
+
+test "a policy that's incomplete or out of range is refused" {
+  with_server(() => {
+    lead = log_in("lead")
+    good = json.encode(first_policy)
+    for bad in [`{"rate":5}`, good.replace(":30,", ":0,"), good.replace(":30,", ":1000000001,")] {
+      expect lead.put("/policy", bad).status() == 400
+    }
+
+    expect lead.get("/policy").body == good
   })
 }

@@ -15,6 +15,7 @@ pub type Line {
   pub readonly offenses: Size = 0,  // how often it has been quarantined, including now
   pub readonly hold: Hold? = none,
   pub readonly last_release: Release? = none,
+  pub own_policy: Policy? = none,  // replaces the fleet's
 }
 
 pub Line is store.Row, Equal
@@ -24,6 +25,8 @@ pub fn Line.new(policy: Policy) -> Line {
 
   Line { bucket: Bucket.full(policy.capacity) }
 }
+
+pub fn Line.policy(self, fleet_policy: Policy) -> Policy { @own_policy else fleet_policy }
 
 pub fn Line.is_held(self) -> Bool { @hold is not none }
 

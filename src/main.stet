@@ -43,7 +43,7 @@ pub fn main() {
   http_config = http.Config {
     max_body: 65_536,
     staff_role: lead_role,
-    logged_params: ["id", "host"],
+    logged_params: ["id", "host", "line"],
   }
 
   // Check the settings first, since opening the data may upgrade it, and that can't be undone.

@@ -9,7 +9,6 @@ import server/verbs { Verbs }
 import ./bucket { Count }
 import ./line { Line }
 import ./names { LineName }
-import ./policy { first_policy }
 import ./quiet { Sample, Second }
 import ./state { database, State }
 
@@ -57,13 +56,13 @@ fn take_report(edit state: State, edit tx: Tx, host: Str, report: Report) -> Boo
 
   for name, _ in report.counts {
     if not state.lines.has((host, name)) {
-      state.lines.insert((host, name), Line.new(first_policy))
+      state.lines.insert((host, name), Line.new(state.policy))
     }
   }
 
   for ((_, name), line) in state.lines.all().under(host).to_list() {
     sample = Sample { second: report.second, count: report.counts.get(name) else 0 }
-    next = line.after_report(first_policy, sample, missed, tx.now)
+    next = line.after_report(line.policy(state.policy), sample, missed, tx.now)
 
     // Most lines are full and stay full, so most aren't written.
     if next == line { continue }

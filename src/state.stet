@@ -2,6 +2,7 @@
 import server/saved_state { Tx }
 import server/store
 import ./line { Line }
+import ./policy { first_policy, Policy }
 import ./quiet { Second }
 
 // The role of a lead. An engineer's is 0.
@@ -22,6 +23,7 @@ pub LineIndexes is store.Indexes<LineKey, Line> {
 }
 
 pub type State {
+  pub policy: Policy = first_policy,  // for each line that has none of its own
   pub hosts: store.Table<Text, Host> = store.Table(),
   pub lines: store.Table<LineKey, Line, store.InMemory, LineIndexes> = store.Table(),
   pub inviters: store.Table<Text, Text> = store.Table(),  // the lead who invited each engineer
@@ -53,7 +55,7 @@ pub State is saved_state.Stored {
   // The routes refuse these things themselves. The rules are for the day that one has a bug.
   fn rules(before: State, after: State, edit tx: Tx) {
     // A new table won't compile until it's listed here.
-    State { hosts, lines, inviters: _, versions: _ } = after
+    State { policy: _, hosts, lines, inviters: _, versions: _ } = after
 
     same_hosts = hosts.all_changes(before.hosts, (_, was, now) => (was is none) == (now is none))
     tx.guard_rule("only a lead adds or removes a host", same_hosts or tx.role >= lead_role)
