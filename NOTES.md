@@ -39,3 +39,4 @@
   smaller capacity spills tokens, a larger one has to fill, and a quiet period starts again if it has
   a second that's no longer under the threshold.
 - A line that hasn't been reported yet can be tuned, which adds it.
+- Removing a host revokes its keys and forgets its lines, including any that are quarantined.

@@ -1,17 +1,38 @@
 // The routes for the fleet's hosts.
 import error
 import json { Json }
-import server/http { Created, Reply, Request, Response, Staff }
+import server/api_keys
+import server/http { Created, Reply, Request, Response, SignedIn, Staff }
 import server/verbs { Verbs }
 import ./names { HostName }
+import ./paging { Wanted }
 import ./state { database, Host }
 
-pub fn add_routes(edit router: http.Router<Text>) { router.write("POST /hosts", add) }
+pub fn add_routes(edit router: http.Router<Text>) {
+  router.read("GET /hosts", list)
+  router.write("POST /hosts", add)
+  router.write("DELETE /hosts/:host", remove)
+}
 
 data NewHost is Json { name: HostName }
-data HostView is Json { name: Text, added_at: Moment }
 
-fn view(name: Str, host: Host) -> HostView { HostView { name, added_at: host.added_at } }
+// An old `last_report` shows that the host's agent has stopped, or that its clock is wrong.
+data HostView { name: Text, added_at: Moment, last_report: Moment? }
+HostView is Json { writes_null = true }
+
+data Hosts is Json { hosts: List<HostView>, next: Text? }
+
+fn view(name: Str, host: Host) -> HostView {
+  last_report = host.last_second.map(second => Moment.from_seconds(second))
+  HostView { name, added_at: host.added_at, last_report }
+}
+
+fn list(_: SignedIn<Text>, request: Request, wanted: Wanted) -> Hosts {
+  database.read(request, state => {
+    page = state.hosts.all().page(wanted.from, wanted.limit, (name, host) => view(name, host))
+    Hosts { hosts: page.items, next: page.next }
+  })
+}
 
 fn add(lead: Staff<Text>, request: Request, new: NewHost) -> Response {
   database.write(request, lead, (state, tx) => {
@@ -19,5 +40,15 @@ fn add(lead: Staff<Text>, request: Request, new: NewHost) -> Response {
     host = Host { added_at: tx.now }
     state.hosts.insert(new.name, host)
     Created(view(new.name, host)).respond()
+  })
+}
+
+fn remove(lead: Staff<Text>, request: Request, host: Str) -> Response {
+  database.write(request, lead, (state, tx) => {
+    _ = error.found(state.hosts.get(host))
+    state.hosts.remove(host)
+    _ = state.lines.remove_range(:under(host))
+    api_keys.revoke_team_keys(edit tx, host)
+    http.empty(204)
   })
 }

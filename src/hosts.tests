@@ -1,5 +1,6 @@
+import tasks
 import server/scenarios { anonymous, kill, start }
-import ./scene { add_host, log_in, with_server }
+import ./scene { add_host, log_in, new_agent, report_body, storm, this_second, tick, with_server }
 
 with scenarios
 
@@ -13,5 +14,37 @@ test "a lead adds a host once, and it survives a crash" {
     kill()
     start([])
     expect add_host(lead, "db1").status() == 409
+  })
+}
+
+test "the list of hosts shows when each last reported" {
+  with_server(() => {
+    lead = log_in("lead")
+    _ = add_host(lead, "db2")
+    _ = tick(new_agent(lead, "db1"), [])
+    listed = lead.get("/hosts")
+    expect listed.text_at("hosts.0.last_report") == "{Moment.from_seconds(this_second())}"
+    expect listed.json_at("hosts.1.last_report") == "null"
+  })
+}
+
+test "a removed host's lines and keys go with it, even if it's reporting" {
+  with_server(() => {
+    lead = log_in("lead")
+    agent = new_agent(lead, "db1")
+    _ = tick(new_agent(lead, "db10"), [("disk", storm)])
+    body = report_body(this_second(), [("disk", storm)])
+    (reported, removed) = simulate(only: [], () => {
+      tasks.all(() => agent.post("/reports", body), () => lead.delete("/hosts/db1"))
+    })
+
+    expect removed.status() == 204 and reported.status() is 200 | 401 | 403
+
+    board = lead.get("/board")
+    expect board.int_at("lines.size") == 1 and board.text_at("lines.0.host") == "db10"
+
+    // A new host with the same name doesn't bring the old key back.
+    expect add_host(lead, "db1").status() == 201
+    expect agent.post("/reports", body).status() == 401
   })
 }
