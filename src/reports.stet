@@ -60,13 +60,17 @@ fn take_report(edit state: State, edit tx: Tx, host: Str, report: Report) -> Boo
     }
   }
 
-  for ((_, name), line) in state.lines.all().under(host).to_list() {
+  // This walks a snapshot, so that each line moves one step from where it was.
+  snapshot = copy state.lines
+  for entry in snapshot.all().under(host) {
+    (key, line) = (entry.key(), entry.value())
+    name = key.1
     sample = Sample { second: report.second, count: report.counts.get(name) else 0 }
     next = line.after_report(line.policy(state.policy), sample, missed, tx.now)
 
     // Most lines are full and stay full, so most aren't written.
     if next == line { continue }
-    state.lines.put((host, name), next)
+    state.lines.put(key, next)
     if next.is_held() != line.is_held() {
       tx.log_after_commit(
         if next.is_held() {

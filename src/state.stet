@@ -1,4 +1,5 @@
 // The stored data, and the rules that every change to it has to pass.
+import server/api_keys
 import server/saved_state { Tx }
 import server/store
 import ./line { Line }
@@ -55,10 +56,38 @@ pub State is saved_state.Stored {
   // The routes refuse these things themselves. The rules are for the day that one has a bug.
   fn rules(before: State, after: State, edit tx: Tx) {
     // A new table won't compile until it's listed here.
-    State { policy: _, hosts, lines, inviters: _, versions: _ } = after
+    State { policy, hosts, lines, inviters: _, versions: _ } = after
+    by_person = tx.members.get(tx.user_id) is not none
+
+    // A held line stays held until the same time, unless that has come, an engineer releases it, or
+    // its host is removed.
+    holds_stand = lines.all_changes(before.lines, ((host, _), was, now) => {
+      hold = was?.hold else return true
+      line = now else return not hosts.has(host)
+      match line.hold {
+        some(next) => next.until == hold.until
+        none => tx.now >= hold.until or (by_person and line.last_release?.by is not none)
+      }
+    })
+
+    kept_holds_stand = tx.keeps_rule("a hold is only cut short by hand", holds_stand)
+    proved require kept_holds_stand
+
+    same_tuning = policy == before.policy
+      and lines.all_changes(before.lines, (_, was, now) => was?.own_policy == now?.own_policy)
+    tx.guard_rule("only a person tunes a policy", same_tuning or by_person)
 
     same_hosts = hosts.all_changes(before.hosts, (_, was, now) => (was is none) == (now is none))
     tx.guard_rule("only a lead adds or removes a host", same_hosts or tx.role >= lead_role)
+
+    // A report always changes its host's row, so the key is looked up once and not for each line.
+    own_host = by_person
+      or (hosts.all_changes(before.hosts, (host, _, _) => is_agent_of(tx, host))
+        and lines.all_changes(
+          before.lines,
+          ((host, _), _, _) => hosts.get(host) != before.hosts.get(host),
+        ))
+    tx.guard_rule("an agent changes only its own host", own_host)
 
     // A request can break this one, so it has a message, and the client gets a 409.
     within_quota = lines.all_changes(before.lines, ((host, _), was, _) => {
@@ -71,4 +100,8 @@ pub State is saved_state.Stored {
       message: "A host can have at most 10,000 lines.",
     )
   }
+}
+
+fn is_agent_of(tx: Tx, host: Str) -> Bool {
+  api_keys.list(tx.members, :team(host)).any(key => tx.user_id == "key:{key.id}")
 }
