@@ -64,8 +64,7 @@ pub fn add_host(lead: TestClient, name: Str) -> Reply {
 // Adds a host, and returns its agent.
 pub fn new_agent(lead: TestClient, host: Str) -> TestClient {
   expect add_host(lead, host).status() == 201
-  key = lead.post("/hosts/{host}/keys", "\{}").text_at("key")
-  as_user(host).with_header("authorization", "Bearer {key}")
+  as_user(host).with_login(lead.post("/hosts/{host}/keys", "\{}"), token_at: "key")
 }
 
 // This drains a full bucket under the policy that a fleet starts with.
