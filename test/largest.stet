@@ -1,0 +1,86 @@
+// Runs the built server with the largest report that it allows: 10,000 lines with the longest
+// names, all storming at once.
+import exec
+import json { Json }
+import settings
+import web
+
+data Login is Json { name: Text, password: Text }
+data Session is Json { token: Text }
+data NewKey is Json { key: Text }
+data Report is Json { second: Int, counts: Map<Text, Int> }
+data Orders is Json { counted: Bool, mask: List<Text> }
+data Row is Json { line: Text }
+data Board is Json { lines: List<Row>, next: Text? }
+
+const max_lines = 10_000
+
+fn check(holds: Bool, problem: Literal) {
+  if not holds { panic("{problem}") }
+}
+
+// Starts the server, and waits until it says that it's ready.
+fn start() -> exec.Child {
+  program = settings.program("PROGRAM") else panic("PROGRAM isn't set")
+  options = exec.Start {
+    output: :pipe,
+    error: :discard,
+    overrides: exec.any_environment(),
+    settings: [
+      exec.EnvVar { name: "LEAD_EMAIL", value: "lead@example.com" },
+      exec.EnvVar { name: "LEAD_PASSWORD", value: "a long password" },
+      exec.EnvVar { name: "PUBLIC_URL", value: "http://localhost" },
+      exec.EnvVar { name: "MAIL_FROM", value: "desk@example.com" },
+      exec.EnvVar { name: "SMTP", value: "log" },
+    ],
+  }
+
+  :started(server) = exec.start(program, options) else panic("the server didn't start")
+  check(Exec.stream(server, :output)?.next() is not none, "the server didn't start")
+  server
+}
+
+fn storm(second: Int, lines: Size) -> Report {
+  Report {
+    second,
+    counts: Map.of(List.filled_by(lines, i => i), i => (i.zero_pad(128), Int.max_value())),
+  }
+}
+
+fn board_size(person: web.Client) -> Int {
+  var size = 0, from = ""
+  loop {
+    page = person.get_json<Board>("/board?limit=1000&from={from}")
+    size += page.lines.size
+    from = page.next else return size
+  }
+}
+
+fn main() {
+  url = settings.url("URL") else panic("URL isn't set")
+  var lead = web.Client { site: web.site(url) }, server = start()
+  login = Login { name: "lead@example.com", password: "a long password" }
+  lead.auth =
+    web.bearer_from_secret(copy lead.post_json<Session>("/login", json.encode(login)).token, url)
+  _ = lead.post("/hosts", :json(`{"name":"db1"}`))
+  key = lead.post_json<NewKey>("/hosts/db1/keys", `{}`).key
+  agent = web.Client { site: web.site(url), auth: web.bearer_from_secret(copy key, url) }
+
+  now = Clock.now().seconds()
+  too_many = web.Request { method: "POST", body: :json(json.encode(storm(now, max_lines + 1))) }
+  check(agent.send("/reports", too_many).status() == 409, "a line past the quota wasn't refused")
+  orders = agent.post_json<Orders>("/reports", json.encode(storm(now, max_lines)))
+  check(orders.counted and orders.mask.size == max_lines, "a storming line wasn't masked")
+
+  // The holds are really on the disk.
+  _ = exec.stop(server, :kill, 0s)
+  server = start()
+  check(board_size(lead) == max_lines, "a hold was lost")
+  later =
+    agent.post_json<Orders>("/reports", json.encode(Report { second: now + 1, counts: Map() }))
+  check(later.counted and later.mask == orders.mask, "a line was unmasked early")
+
+  _ = lead.request("/hosts/db1", web.Request { method: "DELETE" })
+  check(board_size(lead) == 0, "a removed host's line is on the board")
+  check(exec.stop(server, :term, 10s) is :exited(0), "the server didn't stop cleanly")
+}
