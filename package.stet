@@ -8,3 +8,4 @@ limits src/main.stet
   may edit ($DATA or data) including $MORE_DATA
   may connect to $SMTP
   only src/people may use server/members.allowed_by_app
+  nobody may use server/saved_state.Tx.skip_proof

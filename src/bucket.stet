@@ -14,6 +14,7 @@ pub type Bucket { pub readonly capacity: Amount, pub readonly level: Int }
 pub Bucket is store.Row
 
 pub fn Bucket.full(capacity: Amount) -> Bucket {
+  claim never panics
   claim result.capacity == capacity and result.level == capacity
 
   Bucket { capacity, level: capacity }

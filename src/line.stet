@@ -52,7 +52,11 @@ pub fn Line.after_report(self, policy: Policy, sample: Sample, missed: Size, now
     if result.hold is some(hold) { hold.until == was.until } else { now >= was.until }
   }
 
+  // The bucket carries over to the next second, unless the line is released.
   claim result.bucket.capacity == policy.capacity
+  claim if @hold is none or result.hold is not none {
+    result.bucket.level == max(0, min(tokens - sample.count, policy.capacity))
+  }
 
   bucket = @bucket.resized(policy.capacity)
     .after_idling(policy.rate, missed)
