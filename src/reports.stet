@@ -88,7 +88,11 @@ fn take_report(edit state: State, edit tx: Tx, host: Str, report: Report) -> Boo
 // How many seconds went unreported between a host's last report and this one. Returns none if this
 // one isn't newer.
 fn seconds_missed(last_second: Second?, second: Second, now: Int) -> Size? {
-  claim if last_second is some(last) and last <= now + 60 { (result is none) == (second <= last) }
+  claim if last_second is some(last) and last <= now + 60 {
+    if second <= last { result is none } else { result is some(n) and last + n + 1 == second }
+  } else {
+    result == some(0)
+  }
 
   last = last_second else return 0
 

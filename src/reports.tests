@@ -29,6 +29,17 @@ test "an agent's silence doesn't count as quiet" {
   })
 }
 
+test "each second that wasn't reported refills the bucket by the rate" {
+  with_server(() => {
+    lead = log_in("lead")
+    agent = new_agent(lead, "db1")
+    (first, missed) = (this_second() - 10, each(0, 1, 3))
+    _ = agent.post("/reports", report_body(first, [("nic", storm - 1)]))
+    _ = agent.post("/reports", report_body(first + missed + 1, [("nic", 50_000)]))
+    expect lead.get("/hosts/db1/lines/nic").int_at("level") == 1 + missed * 50_000
+  })
+}
+
 test "copies of a report that arrive at once count once" {
   with_server(() => {
     agent = new_agent(log_in("lead"), "db1")
@@ -50,6 +61,20 @@ test "reports that were delayed and arrive together aren't a storm" {
     for second in now - 20..now {
       expect mask_in(agent.post("/reports", report_body(second, [("nic", 50_000)]))) == ""
     }
+  })
+}
+
+test "a report is taken up to a minute from the service's clock, and no further" {
+  with_server(() => {
+    lead = log_in("lead")
+    agent = new_agent(lead, "db1")
+    _ = tick(new_agent(lead, "db2"), [])  // A second has now just begun.
+    (now, direction) = (this_second(), each(-1, 1))
+
+    refused = agent.post("/reports", report_body(now + 61 * direction, [("disk", storm)]))
+    expect refused.status() == 400 and refused.text_at("error") == "clock_skew"
+    expect mask_in(agent.post("/reports", report_body(now + 60 * direction, [("nic", storm)])))
+      == "nic"
   })
 }
 
