@@ -9,8 +9,9 @@ import server/verbs { Verbs }
 import ./bucket { Count }
 import ./line { Line }
 import ./names { LineName }
+import ./policy { Policy }
 import ./quiet { Sample, Second }
-import ./state { database, State }
+import ./state { database, LineKey, State }
 
 // How far a report's second may be from the service's clock. One from far in the future would make
 // all the true ones after it look like repeats.
@@ -32,14 +33,46 @@ fn receive(agent: SignedIn<Text>, request: Request, report: Report) -> Response 
   // A report's second tells a repeat. Storing an idempotency key every second would fill memory.
   database.write(request, rules.caller(agent).ignore_idempotency_key(), (state, tx) => {
     host = api_keys.team_of(tx.members, agent) else fail error.forbidden()
-    counted = take_report(edit state, edit tx, host, report)
-    mask = state.lines.all_with_key(it => it.held, host).map(row => row.key().1)
-    http.json_of(200, Orders { counted, mask })
+    http.json_of(200, take_report(edit state, edit tx, host, report))
   })
 }
 
-// Returns false, and changes nothing, if the host has already reported this second or a later one.
-fn take_report(edit state: State, edit tx: Tx, host: Str, report: Report) -> Bool {
+fn take_report(edit state: State, edit tx: Tx, host: Str, report: Report) -> Orders {
+  spec before = old state
+  spec time = (old tx).now
+  spec gap = seconds_missed(before.hosts.row(host)?.last_second, report.second, time.seconds())
+
+  // Only a wrong clock gets a report refused.
+  claim fails == ((report.second - time.seconds()).abs() > 60)
+
+  // **A report counts once.** If its second is new, that's remembered, and each of its host's lines
+  // takes one step. Otherwise nothing changes.
+  claim if succeeds { result.counted == (gap is not none) }
+  claim if succeeds and gap is some(missed) {
+    state.hosts.row(host)?.last_second == some(report.second) and every name: Text {
+      if line_before(before, (host, name), report) is some(line) {
+        state.lines.row((host, name))
+          == some(stepped(line, name, before.policy, report, missed, time))
+      } else {
+        state.lines.row((host, name)) is none
+      }
+    }
+  } else {
+    identical(state, before)
+  }
+
+  // **Other hosts' lines are left alone.**
+  claim every key: LineKey {
+    key.0 == host or state.lines.row(key) == before.lines.row(key)
+  }
+
+  // **The agent is told to mask just its host's quarantined lines,** even after a repeat.
+  claim if succeeds {
+    every name: Text {
+      result.mask.has(name) == (state.lines.row((host, name))?.hold is not none)
+    }
+  }
+
   now = tx.now.seconds()
   if (report.second - now).abs() > max_skew_seconds {
     fail error.new(
@@ -50,19 +83,82 @@ fn take_report(edit state: State, edit tx: Tx, host: Str, report: Report) -> Boo
   }
 
   var row = state.hosts.get(host) else panic("a host's keys are revoked when it's removed")
-  missed = seconds_missed(row.last_second, report.second, now) else return false
+  missed = seconds_missed(row.last_second, report.second, now)
+    else return Orders { counted: false, mask: held_lines(state, host) }
   row.last_second = report.second
   state.hosts.put(host, row)
 
+  add_new_lines(edit state, host, report)
+  step_lines(edit state, edit tx, host, report, missed)
+  Orders { counted: true, mask: held_lines(state, host) }
+}
+
+// The line that a report finds: the stored one, or a new one if this report is the first to name
+// it.
+spec fn line_before(state: State, key: LineKey, report: Report) -> Line? {
+  if state.lines.row(key) is some(line) { return line }
+  if report.counts.has(key.1) { Line.new(state.policy) } else { none }
+}
+
+// The line after a report, which gives it its own count, under its own policy if it has one.
+spec fn stepped(
+  line: Line,
+  name: Str,
+  fleet_policy: Policy,
+  report: Report,
+  missed: Size,
+  now: Moment,
+) -> Line {
+  sample = Sample { second: report.second, count: report.counts.get(name) else 0 }
+  line.after_report(line.own_policy else fleet_policy, sample, missed, now)
+}
+
+fn add_new_lines(edit state: State, host: Str, report: Report) {
+  claim every key: LineKey {
+    state.lines.row(key)
+      == if key.0 == host {
+        line_before(old state, key, report)
+      } else {
+        (old state).lines.row(key)
+      }
+  }
+
   for name, _ in report.counts {
+    invariant every key: LineKey {
+      state.lines.row(key)
+        == if key.0 == host and not _rest.has(key.1) {
+          line_before(old state, key, report)
+        } else {
+          (old state).lines.row(key)
+        }
+    }
+
     if not state.lines.has((host, name)) {
       state.lines.insert((host, name), Line.new(state.policy))
+    }
+  }
+}
+
+fn step_lines(edit state: State, edit tx: Tx, host: Str, report: Report, missed: Size) {
+  claim every key: LineKey {
+    if key.0 == host and (old state).lines.row(key) is some(line) {
+      state.lines.row(key) == some(stepped(line, key.1, state.policy, report, missed, tx.now))
+    } else {
+      state.lines.row(key) == (old state).lines.row(key)
     }
   }
 
   // This walks a snapshot, so that each line moves one step from where it was.
   snapshot = copy state.lines
   for entry in snapshot.all().under(host) {
+    invariant every key: LineKey {
+      if key.0 == host and _rest.rows_left().get(key) is none and snapshot.row(key) is some(line) {
+        state.lines.row(key) == some(stepped(line, key.1, state.policy, report, missed, tx.now))
+      } else {
+        state.lines.row(key) == snapshot.row(key)
+      }
+    }
+
     (key, line) = (entry.key(), entry.value())
     name = key.1
     sample = Sample { second: report.second, count: report.counts.get(name) else 0 }
@@ -81,8 +177,14 @@ fn take_report(edit state: State, edit tx: Tx, host: Str, report: Report) -> Boo
       )
     }
   }
+}
 
-  true
+fn held_lines(state: State, host: Str) -> List<Text> {
+  claim every name: Text {
+    result.has(name) == (state.lines.row((host, name))?.hold is not none)
+  }
+
+  state.lines.all_with_key(it => it.held, host).keys().map(key => key.1)
 }
 
 // How many seconds went unreported between a host's last report and this one. Returns none if this
