@@ -56,6 +56,8 @@ pub fn Line.after_report(self, policy: Policy, sample: Sample, missed: Size, now
   claim result.bucket.capacity == policy.capacity
   claim if @hold is none or result.hold is not none {
     result.bucket.level == max(0, min(tokens - sample.count, policy.capacity))
+  } else {
+    result.bucket.level == policy.capacity
   }
 
   bucket = @bucket.resized(policy.capacity)
@@ -123,4 +125,46 @@ pub proof fn is_released_only_when_quiet(
       counts.get(second) is some(count) and count < policy.quiet_threshold
     }
   }
+}
+
+// What `after_report` is given.
+pub data Step { sample: Sample, missed: Size, now: Moment }
+
+// Whether `steps` are quiet seconds in a row, which take a line through `lines`, one after another.
+spec fn is_quiet_spell(lines: [Line], steps: [Step], policy: Policy) -> Bool {
+  lines.size == steps.size + 1 and every i in 0..steps.size {
+    steps[i].sample.second == steps[0].sample.second + i
+      and steps[i].sample.count < policy.quiet_threshold
+      and lines[i + 1]
+        == lines[i].after_report(policy, steps[i].sample, steps[i].missed, steps[i].now)
+  }
+}
+
+// **No line is held for longer than it has to be.** Whatever came before, a held line that's
+// reported quiet for the whole quiet period has been released by the end of it, if its hold has
+// passed by then.
+pub proof fn is_released_once_served(lines: [Line], steps: [Step], policy: Policy, until: Moment) {
+  require steps.size == policy.quiet_seconds, is_quiet_spell(lines, steps, policy)
+  require lines[0].hold?.until == some(until)
+  require steps[steps.size - 1].now >= until
+  require Moment.from_seconds(steps[steps.size - 1].sample.second) >= until
+
+  claim any line in lines { line.hold is none }
+
+  quiet_seconds_add_up(lines, steps, policy, steps.size - 1)
+}
+
+proof fn quiet_seconds_add_up(lines: [Line], steps: [Step], policy: Policy, done: Size) {
+  require is_quiet_spell(lines, steps, policy), done <= steps.size
+
+  claim if every line in lines { line.hold is not none } {
+    lines[done].hold?.until == lines[0].hold?.until
+      and (done == 0
+        or (lines[done].hold?.quiet is some(run)
+          and run.seconds() >= done
+          and run.last == steps[done - 1].sample.second
+          and run.peak < policy.quiet_threshold))
+  }
+
+  if done > 0 { quiet_seconds_add_up(lines, steps, policy, done - 1) }
 }

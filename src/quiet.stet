@@ -25,6 +25,15 @@ pub fn run_after(run: QuietRun?, sample: Sample, threshold: Amount) -> QuietRun?
   claim (result is none) == (sample.count >= threshold)
   claim if result is some(next) { next.last == sample.second and next.peak < threshold }
 
+  // A quiet second adds to the run that it follows, and otherwise begins one.
+  claim if result is some(next) {
+    if run is some(earlier) and earlier.last == sample.second - 1 and earlier.peak < threshold {
+      next.first == earlier.first
+    } else {
+      next.first == sample.second
+    }
+  }
+
   Sample { second, count } = sample
   if count >= threshold { return none }
   if run is some(earlier) and earlier.last + 1 == second and earlier.peak < threshold {
