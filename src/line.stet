@@ -10,6 +10,9 @@ pub data Hold { since: Moment, until: Moment, quiet: QuietRun? = none }
 // `by` is the engineer who released the line by hand, if one did.
 pub data Release { at: Moment, by: Text? }
 
+// The largest Size. The count stops here, long after the hold has reached any ceiling.
+pub const max_offenses = 1 << 56
+
 pub type Line {
   pub readonly bucket: Bucket,
   pub readonly offenses: Size = 0,  // how often it has been quarantined, including now
@@ -33,6 +36,8 @@ pub fn Line.is_held(self) -> Bool { @hold is not none }
 // The line after one more second of its host's. `missed` is the number of seconds just before that
 // one which weren't reported.
 pub fn Line.after_report(self, policy: Policy, sample: Sample, missed: Size, now: Moment) -> Line {
+  claim never panics
+
   // **Quarantine.** A free line is held exactly when it drains its bucket, for the hold that its
   // repeat count gives.
   spec tokens = min(@bucket.level + policy.rate * missed, policy.capacity) + policy.rate
@@ -42,7 +47,8 @@ pub fn Line.after_report(self, policy: Policy, sample: Sample, missed: Size, now
     hold.since == now and hold.until == now + Duration.from_seconds(seconds)
   }
 
-  claim result.offenses == @offenses + if @hold is none and result.hold is not none { 1 } else { 0 }
+  spec is_offense = @hold is none and result.hold is not none
+  claim result.offenses == if is_offense { min(@offenses + 1, 1 << 56) } else { @offenses }
 
   // **No false alarm.** A line that raises less than its rate is never quarantined.
   claim if @hold is none and sample.count < policy.rate { result.hold is none }
@@ -72,7 +78,8 @@ pub fn Line.after_report(self, policy: Policy, sample: Sample, missed: Size, now
 
   if not bucket.is_drained() { return Line { ..self, bucket } }
   until = now + Duration.from_seconds(policy.hold_seconds(@offenses))
-  Line { ..self, bucket, offenses: @offenses + 1, hold: Hold { since: now, until } }
+  offenses = min(@offenses + 1, max_offenses)
+  Line { ..self, bucket, offenses, hold: Hold { since: now, until } }
 }
 
 // The quiet run has to reach the end of the hold too. Otherwise a backlog of old reports, sent

@@ -41,6 +41,12 @@ test "each offense doubles the hold, up to the ceiling" {
   expect timeline(counts) == "####.########.##########."
 }
 
+test "a line with the largest repeat count is still quarantined, for the ceiling" {
+  worst = Line { ..Line.new(small), offenses: max_offenses }
+  line = worst.after_report(small, Sample { second: 0, count: 30 }, 0, Moment.epoch())
+  expect line.hold?.until == Moment.from_seconds(10) and line.offenses == max_offenses
+}
+
 test "old reports that arrive after the hold don't release a line" {
   var line = Line.new(small).after_report(small, Sample { second: 0, count: 30 }, 0, Moment.epoch())
   for second in 1..=4 {

@@ -190,6 +190,7 @@ fn held_lines(state: State, host: Str) -> List<Text> {
 // How many seconds went unreported between a host's last report and this one. Returns none if this
 // one isn't newer.
 fn seconds_missed(last_second: Second?, second: Second, now: Int) -> Size? {
+  claim never panics
   claim if last_second is some(last) and last <= now + 60 {
     if second <= last { result is none } else { result is some(n) and last + n + 1 == second }
   } else {
@@ -200,6 +201,6 @@ fn seconds_missed(last_second: Second?, second: Second, now: Int) -> Size? {
 
   // The service's clock has been set back. Waiting for it to catch up would leave the host
   // unguarded.
-  if last > now + max_skew_seconds { return 0 }
+  if last - max_skew_seconds > now { return 0 }
   Size.of(second - last - 1)
 }
