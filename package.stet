@@ -8,4 +8,6 @@ limits src/main.stet
   may edit ($DATA or data) including $MORE_DATA
   may connect to $SMTP
   only src/people may use server/members.allowed_by_app
+  // The stored rules can't see a count, so only the code that's proved to pass the true one may.
+  only src/reports may use src/line.Line.after_report
   nobody may use server/saved_state.Tx.skip_proof

@@ -55,7 +55,20 @@ pub fn Line.after_report(self, policy: Policy, sample: Sample, missed: Size, now
 
   // **A hold is never shortened,** whatever the report or the policy.
   claim if @hold is some(was) {
-    if result.hold is some(hold) { hold.until == was.until } else { now >= was.until }
+    if result.hold is some(hold) {
+      hold.since == was.since and hold.until == was.until
+    } else {
+      now >= was.until
+    }
+  }
+
+  // A hold begins with no quiet seconds, and each report adds to them or starts them again.
+  claim if result.hold is some(hold) {
+    if @hold is some(was) {
+      hold.quiet == quiet.run_after(was.quiet, sample, policy.quiet_threshold)
+    } else {
+      hold.quiet is none
+    }
   }
 
   // The bucket carries over to the next second, unless the line is released.

@@ -28,9 +28,9 @@ pub fn run_after(run: QuietRun?, sample: Sample, threshold: Amount) -> QuietRun?
   // A quiet second adds to the run that it follows, and otherwise begins one.
   claim if result is some(next) {
     if run is some(earlier) and earlier.last == sample.second - 1 and earlier.peak < threshold {
-      next.first == earlier.first
+      next.first == earlier.first and next.peak == max(earlier.peak, sample.count)
     } else {
-      next.first == sample.second
+      next.first == sample.second and next.peak == sample.count
     }
   }
 

@@ -4,7 +4,7 @@ import server/saved_state { Tx }
 import server/store
 import ./line { Line }
 import ./policy { first_policy, Policy }
-import ./quiet { Second }
+import ./quiet { QuietRun, Second }
 
 // The role of a lead. An engineer's is 0.
 pub const lead_role = 1
@@ -65,13 +65,40 @@ pub State is saved_state.Stored {
       hold = was?.hold else return true
       line = now else return not hosts.has(host)
       match line.hold {
-        some(next) => next.until == hold.until
-        none => tx.now >= hold.until or (by_person and line.last_release?.by is not none)
+        some(next) => next.since == hold.since and next.until == hold.until
+        none => tx.now >= hold.until or is_released_by_hand(line, tx)
       }
     })
 
     kept_holds_stand = tx.keeps_rule("a hold is only cut short by hand", holds_stand)
     proved require kept_holds_stand
+
+    // Otherwise a line is released by a report that completes its quiet period. That report's own
+    // count isn't stored, so it's left to the claims of `take_report`.
+    quiet_first = lines.all_changes(before.lines, ((host, _), was, now) => {
+      hold = was?.hold else return true
+      line = now else return true
+      if line.is_held() or is_released_by_hand(line, tx) { return true }
+      second = second_reported(before, after, host) else return false
+      Moment.from_seconds(second) >= hold.until
+        and completes_quiet_period(hold.quiet, second, line.own_policy else policy)
+    })
+
+    kept_quiet_first = tx.keeps_rule("a line is quiet before it's released", quiet_first)
+    proved require kept_quiet_first
+
+    // The rule above would mean nothing if a route could make up a quiet run.
+    runs_are_earned = lines.all_changes(before.lines, ((host, _), was, now) => {
+      run = now?.hold?.quiet else return true
+      earlier = was?.hold?.quiet
+      earlier == some(run)
+        or (second_reported(before, after, host) == some(run.last)
+          and adds_one_second(earlier, run))
+    })
+
+    kept_runs_are_earned =
+      tx.keeps_rule("a quiet run grows by one reported second", runs_are_earned)
+    proved require kept_runs_are_earned
 
     same_tuning = policy == before.policy
       and lines.all_changes(before.lines, (_, was, now) => was?.own_policy == now?.own_policy)
@@ -100,6 +127,36 @@ pub State is saved_state.Stored {
       message: "A host can have at most 10,000 lines.",
     )
   }
+}
+
+// The second that this change reports for a host, if it's a report.
+fn second_reported(before: State, after: State, host: Str) -> Second? {
+  second = try after.hosts.get(host)?.last_second
+  if before.hosts.get(host)?.last_second == some(second) { none } else { second }
+}
+
+// Whether this very change records that the person who makes it released the line.
+fn is_released_by_hand(line: Line, tx: Tx) -> Bool {
+  person = tx.members.get(tx.user_id) else return false
+  line.last_release is some(release) and release.at == tx.now and release.by == some(person.name)
+}
+
+// Whether `earlier` covers all of the quiet period that ends with `second`, but for that second.
+fn completes_quiet_period(earlier: QuietRun?, second: Second, policy: Policy) -> Bool {
+  if policy.quiet_seconds == 1 { return true }
+  run = earlier else return false
+  run.first <= second - policy.quiet_seconds + 1
+    and run.last == second - 1
+    and run.peak < policy.quiet_threshold
+}
+
+// Whether `run` has only just begun, or is `earlier` and the second after it.
+fn adds_one_second(earlier: QuietRun?, run: QuietRun) -> Bool {
+  if run.first == run.last { return true }
+  earlier is some(was)
+    and run.first == was.first
+    and run.last == was.last + 1
+    and run.peak >= was.peak
 }
 
 fn is_agent_of(tx: Tx, host: Str) -> Bool {

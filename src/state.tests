@@ -1,5 +1,7 @@
 // These tests break each rule in `State.rules` on purpose. The routes never do, so nothing else
 // would notice if a rule were weakened or removed.
+import server/members
+import ./bucket { Count }
 import ./quiet { Sample }
 
 const disk: LineKey = ("db1", "disk")
@@ -9,15 +11,62 @@ fn held_since(second: Second) -> Line {
   Line.new(first_policy).after_report(first_policy, storm, 0, Moment.from_seconds(second))
 }
 
-// Returns the first rule that another host's agent breaks with this edit, ten seconds into a hold.
-fn broken_by(make_edit: fn(edit State)) -> Text? {
+const now = Moment.from_seconds(140)
+
+// The line after these seconds were reported with this count, each as soon as it ended.
+fn reported(
+  line: Line,
+  seconds: [Second],
+  count: Count = 0,
+  policy: Policy = first_policy,
+) -> Line {
+  var next = copy line
+  for second in seconds {
+    next = next.after_report(policy, Sample { second, count }, 0, Moment.from_seconds(second))
+  }
+
+  next
+}
+
+// A line whose hold ended at 130, and which has been quiet for some seconds up to `last`.
+fn quiet_for(seconds: Size, last: Second = 139) -> Line {
+  reported(held_since(100), List.filled_by(seconds, i => Second(last - seconds + 1 + i)), 7)
+}
+
+// Returns the first rule that an edit breaks at 140, if `line` is stored and 139 was reported last.
+fn first_broken(take tx: Tx, line: Line, make_edit: fn(edit State)) -> Text? {
   var before = State {}
-  before.hosts.put("db1", Host { added_at: Moment.epoch() })
-  before.lines.put(disk, held_since(100))
-  var after = copy before, tx = saved_state.fake_tx("key:other", Moment.from_seconds(110))
+  before.hosts.put("db1", Host { added_at: Moment.epoch(), last_second: 139 })
+  before.lines.put(disk, line)
+  var after = copy before, change = take tx
   make_edit(edit after)
-  saved_state.run_rules(before, after, edit tx)
-  tx.broken_rule.map(broken => "{broken.text()}")
+  saved_state.run_rules(before, after, edit change)
+  change.broken_rule.map(broken => "{broken.text()}")
+}
+
+// The same for another host's agent, ten seconds into a hold.
+fn broken_by(make_edit: fn(edit State)) -> Text? {
+  first_broken(saved_state.fake_tx("key:other", now), held_since(130), make_edit)
+}
+
+// The same for an engineer, whom only the rules on lines can stop.
+fn broken_by_ann(line: Line, make_edit: fn(edit State)) -> Text? {
+  var tx = saved_state.fake_tx("", now)
+  ann = members.add_account(edit tx, "ann", members.no_password(), database).to_member()
+  saved_state.act_as(edit tx, ann.id)
+  first_broken(tx, line, make_edit)
+}
+
+// The same for a change that takes `line` to `next`, and says that `second` was reported.
+fn broken_by_report(line: Line, next: Line, second: Second = 140) -> Text? {
+  broken_by_ann(line, state => {
+    _ = state.hosts.update("db1", host => { host.last_second = second })
+    state.lines.put(disk, next)
+  })
+}
+
+fn by_hand(line: Line, engineer: Str, at: Moment, policy: Policy = first_policy) -> Line {
+  line.released_by_hand(policy, engineer, at) else panic("it's held")
 }
 
 test "a change that does nothing breaks no rule" {
@@ -26,12 +75,55 @@ test "a change that does nothing breaks no rule" {
 
 test "a hold is only cut short by hand" {
   rule = "a hold is only cut short by hand"
-  forged =
-    held_since(100).released_by_hand(first_policy, "ann", Moment.epoch()) else panic("it's held")
-  expect broken_by(state => state.lines.put(disk, forged)) == rule
-  expect broken_by(state => state.lines.put(disk, held_since(99))) == rule
+  held = held_since(130)
+  expect broken_by(state => state.lines.put(disk, by_hand(held, "ann", now))) == rule
+  expect broken_by(state => state.lines.put(disk, held_since(129))) == rule
   expect broken_by(state => state.lines.put(disk, Line.new(first_policy))) == rule
   expect broken_by(state => state.lines.remove(disk)) == rule
+
+  // The release has to be recorded now, and under the engineer's own name.
+  expect broken_by_ann(held, state => state.lines.put(disk, by_hand(held, "ann", now))) is none
+  expect broken_by_ann(held, state => state.lines.put(disk, by_hand(held, "bo", now))) == rule
+  expect broken_by_ann(held, state => state.lines.put(disk, by_hand(held, "ann", now - 1s))) == rule
+}
+
+test "a line is quiet before it's released" {
+  rule = "a line is quiet before it's released"
+  freed = reported(quiet_for(9), [140])
+  expect not freed.is_held() and broken_by_report(quiet_for(9), freed) is none
+
+  expect broken_by_report(held_since(100), freed) == rule
+  expect broken_by_report(quiet_for(8), freed) == rule
+  expect broken_by_report(quiet_for(9, last: 138), freed) == rule
+
+  // No second is reported, or only one from before the hold's end.
+  expect broken_by_report(quiet_for(9, last: 138), freed, second: 139) == rule
+  expect broken_by_report(quiet_for(9, last: 128), freed, second: 129) == rule
+}
+
+test "the quiet period is the one in the line's own policy" {
+  var line = quiet_for(9), freed = reported(line, [140])
+  line.own_policy = each(
+    Policy { ..first_policy, quiet_seconds: 11 },
+    Policy { ..first_policy, quiet_threshold: 7 },
+  )
+  freed.own_policy = line.own_policy
+  expect broken_by_report(line, freed) == "a line is quiet before it's released"
+}
+
+test "a quiet run grows by one reported second" {
+  rule = "a quiet run grows by one reported second"
+  line = quiet_for(2)
+  expect broken_by_report(line, reported(line, [140])) is none
+  expect broken_by_report(line, reported(line, [142]), second: 142) is none
+
+  expect broken_by_report(line, reported(line, [140]), second: 139) == rule
+  expect broken_by_report(line, reported(line, [140, 141]), second: 141) == rule
+  expect broken_by_report(line, quiet_for(4, last: 140)) == rule
+  expect broken_by_report(held_since(100), quiet_for(2, last: 140)) == rule
+
+  // This one forgets the run's highest count.
+  expect broken_by_report(line, reported(held_since(100), [138, 139, 140])) == rule
 }
 
 test "only a person tunes a policy" {
@@ -49,8 +141,8 @@ test "only a lead adds or removes a host" {
 
 test "an agent changes only its own host" {
   rule = "an agent changes only its own host"
-  expect broken_by(state => state.lines.put(("db1", "nic"), held_since(110))) == rule
+  expect broken_by(state => state.lines.put(("db1", "nic"), held_since(140))) == rule
   expect broken_by(state => {
-    _ = state.hosts.update("db1", host => { host.last_second = 110 })
+    _ = state.hosts.update("db1", host => { host.last_second = 140 })
   }) == rule
 }
