@@ -32,6 +32,20 @@ test "a release by hand works at once, is recorded, and doesn't forgive the offe
   })
 }
 
+test "a release by hand fills the bucket to the line's own capacity" {
+  with_server(() => {
+    lead = log_in("lead")
+    agent = new_agent(lead, "db1")
+    own = Policy { ..first_policy, capacity: each(20, 1_000_000) }
+    _ = lead.put("/hosts/db1/lines/disk/policy", json.encode(own))
+    draining = own.capacity + own.rate
+    expect tick(agent, [("disk", draining)]) == "disk"
+
+    expect lead.post("/hosts/db1/lines/disk/release", "").int_at("level") == own.capacity
+    expect tick(agent, [("disk", draining - 1)]) == ""
+  })
+}
+
 test "when two people release a line at once, one of them does it" {
   with_server(() => {
     lead = log_in("lead")

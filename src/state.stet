@@ -2,7 +2,7 @@
 import server/api_keys
 import server/saved_state { Tx }
 import server/store
-import ./line { Line }
+import ./line { Line, max_offenses }
 import ./policy { first_policy, Policy }
 import ./quiet { QuietRun, Second }
 
@@ -99,6 +99,33 @@ pub State is saved_state.Stored {
     kept_runs_are_earned =
       tx.keeps_rule("a quiet run grows by one reported second", runs_are_earned)
     proved require kept_runs_are_earned
+
+    starts_full = lines.all_changes(before.lines, (_, was, now) => {
+      line = now else return true
+      if was?.hold is none or line.is_held() { return true }
+      line.bucket.level == (line.own_policy else policy).capacity
+    })
+
+    kept_starts_full = tx.keeps_rule("a released line starts with a full bucket", starts_full)
+    proved require kept_starts_full
+
+    // A hold begins in a report that leaves the bucket empty, for as long as the repeat count says.
+    // Nothing else moves that count, or forgets it while the host is there.
+    holds_fit = lines.all_changes(before.lines, ((host, _), was, now) => {
+      line = now else return not hosts.has(host)
+      repeats = was?.offenses else 0
+      hold = line.hold else return line.offenses == repeats
+      if was?.hold is not none { return line.offenses == repeats }
+      seconds = (line.own_policy else policy).hold_seconds(repeats)
+      second_reported(before, after, host) is not none
+        and line.bucket.level == 0
+        and line.offenses == min(repeats + 1, max_offenses)
+        and hold.since == tx.now
+        and hold.until == tx.now + Duration.from_seconds(seconds)
+    })
+
+    kept_holds_fit = tx.keeps_rule("a hold fits its offense", holds_fit)
+    proved require kept_holds_fit
 
     same_tuning = policy == before.policy
       and lines.all_changes(before.lines, (_, was, now) => was?.own_policy == now?.own_policy)

@@ -126,6 +126,36 @@ test "a quiet run grows by one reported second" {
   expect broken_by_report(line, reported(held_since(100), [138, 139, 140])) == rule
 }
 
+test "a released line starts with a full bucket" {
+  own = Policy { ..first_policy, capacity: each(20, 1_000_000) }
+  var held = held_since(130)
+  held.own_policy = own
+  expect broken_by_ann(held, state => state.lines.put(disk, by_hand(held, "ann", now, own))) is none
+  expect broken_by_ann(held, state => state.lines.put(disk, by_hand(held, "ann", now)))
+    == "a released line starts with a full bucket"
+}
+
+test "a hold fits its offense" {
+  rule = "a hold fits its offense"
+  free = by_hand(held_since(100), "ann", now)
+  again = reported(free, [140], 1_000_000)
+  expect broken_by_report(free, again) is none
+
+  // It isn't reported, is backdated, or is a first offense's or another policy's.
+  expect broken_by_report(free, again, second: 139) == rule
+  expect broken_by_report(free, reported(free, [139], 1_000_000)) == rule
+  expect broken_by_report(free, held_since(140)) == rule
+  lax = Policy { ..first_policy, max_hold_seconds: 59 }
+  expect broken_by_report(free, reported(free, [140], 1_000_000, lax)) == rule
+
+  // The bucket isn't empty.
+  expect broken_by_report(free, reported(again, [141], 1000)) == rule
+
+  // The offense is forgotten.
+  expect broken_by_ann(free, state => state.lines.put(disk, Line.new(first_policy))) == rule
+  expect broken_by_ann(free, state => state.lines.remove(disk)) == rule
+}
+
 test "only a person tunes a policy" {
   rule = "only a person tunes a policy"
   expect broken_by(state => { state.policy.rate = 1 }) == rule
@@ -141,7 +171,7 @@ test "only a lead adds or removes a host" {
 
 test "an agent changes only its own host" {
   rule = "an agent changes only its own host"
-  expect broken_by(state => state.lines.put(("db1", "nic"), held_since(140))) == rule
+  expect broken_by(state => state.lines.put(("db1", "nic"), Line.new(first_policy))) == rule
   expect broken_by(state => {
     _ = state.hosts.update("db1", host => { host.last_second = 140 })
   }) == rule
