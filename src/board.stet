@@ -37,6 +37,10 @@ pub LineView is Json { writes_null = true }
 data Lines is Json { lines: List<LineView>, next: Text? }
 
 pub fn view(key: LineKey, line: Line, fleet_policy: Policy) -> LineView {
+  claim 0 <= result.level <= result.capacity
+  claim result.capacity == (line.own_policy else fleet_policy).capacity
+  claim result.hold?.since == line.hold?.since and result.hold?.until == line.hold?.until
+
   // A stored bucket takes a new capacity at its host's next report.
   bucket = line.bucket.resized(line.policy(fleet_policy).capacity)
   LineView {

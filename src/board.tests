@@ -1,5 +1,7 @@
 import server/scenarios { anonymous, power_loss, start }
-import ./scene { log_in, new_agent, new_engineer, seconds_to_release, storm, tick, with_server }
+import ./scene {
+  log_in, new_agent, new_engineer, seconds_to_release, storm, this_second, tick, with_server,
+}
 
 with scenarios
 
@@ -29,6 +31,21 @@ test "the board lists just the quarantined lines, in pages, and survives a power
   })
 }
 
+test "the board shows when a hold began, and when it ends" {
+  with_server(() => {
+    lead = log_in("lead")
+    agent = new_agent(lead, "db1")
+    _ = tick(agent, [("disk", storm)])
+    second = this_second()
+    _ = tick(agent, [])
+
+    shown = lead.get("/board")
+    since = json.decode<Moment>(shown.json_at("lines.0.hold.since"))
+    expect since.seconds() == second
+    expect json.decode<Moment>(shown.json_at("lines.0.hold.until")) == since + 30s
+  })
+}
+
 test "a line whose name has punctuation can be looked up" {
   with_server(() => {
     lead = log_in("lead")
@@ -53,6 +70,22 @@ test "a watcher hears when a line is held or released, and not of other reports"
 
     _ = seconds_to_release(agent)
     expect live.read_for(2s).size == 1 and lead.get("/board").int_at("lines.size") == 0
+  })
+}
+
+test "a watcher hears when one line replaces another, and when a held line's host is removed" {
+  with_server(() => {
+    lead = log_in("lead")
+    agent = new_agent(lead, "db1")
+    _ = tick(agent, [("disk", storm)])
+    for _ in 0..30 { _ = tick(agent, []) }
+    live = lead.stream("/board/events")
+    _ = live.next(500ms)
+
+    expect tick(agent, [("nic", storm)]) == "nic"
+    expect live.read_for(2s).size == 1
+    expect lead.delete("/hosts/db1").status() == 204
+    expect live.read_for(2s).size == 1
   })
 }
 
