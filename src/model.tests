@@ -1,0 +1,229 @@
+// Runs the real server beside a plain model of SPEC.md and NOTES.md, which shares no code with it.
+// After each step, they have to agree on all that agents and engineers are told.
+import json { Json }
+import server/scenarios { TestClient, checkpoint, power_loss, start, wait }
+import ./scene { log_in, mask_in, new_agent, report_body, this_second, with_server }
+
+with scenarios
+
+// One name begins with the other, both hosts have the same lines, and db10's clock is slow.
+table Machine | lag: Int {
+  db1         | 0
+  db10        | 2
+}
+
+type Wire = disk | nic
+type Few = Int where 1 <= it <= 5
+type Raised = Int where 0 <= it <= 12
+
+data Numbers is Json {
+  rate: Few,
+  capacity: Few,
+  base_hold_seconds: Few,
+  max_hold_seconds: Few,
+  quiet_threshold: Few,
+  quiet_seconds: Few,
+}
+
+type Step =
+  | report(Machine, Raised?, Raised?)
+  | calm(Machine, Few)
+  | repeat(Machine)
+  | pause(Few)
+  | release(Machine, Wire)
+  | tune_fleet(Numbers)
+  | tune_line(Machine, Wire, Numbers)
+  | untune_line(Machine, Wire)
+  | replace_host(Machine)
+  | restart
+
+type Steps = List<Step> where it.size <= 20
+
+// Times are whole seconds by the service's clock.
+data Held { since: Int, until: Int, quiet_counts: List<Int> = [] }
+data Freed { at: Int, by: Text? }
+
+data ModelLine {
+  level: Int,
+  offenses: Int = 0,
+  held: Held? = none,
+  freed: Freed? = none,
+  own: Numbers? = none,
+}
+
+data ModelHost { agent: TestClient, last_second: Int? = none, lines: Map<Wire, ModelLine> = Map() }
+
+fn ModelLine.count_second(edit self, numbers: Numbers, count: Int, missed: Int, second: Int) {
+  @level = min(@level, numbers.capacity)
+  for _ in 0..missed { @level = min(@level + numbers.rate, numbers.capacity) }
+  @level = (@level + numbers.rate - count).clamp(0, numbers.capacity)
+
+  if edit @held is some(held) {
+    if missed > 0 or held.quiet_counts.any(past => past >= numbers.quiet_threshold) {
+      held.quiet_counts.clear()
+    }
+
+    held.quiet_counts.push(count)
+    if count >= numbers.quiet_threshold { held.quiet_counts.clear() }
+
+    // A hold ends partway through a second, so only a later second is past it.
+    if second > held.until and held.quiet_counts.size >= numbers.quiet_seconds {
+      @free(numbers, none)
+    }
+  } else if @level == 0 {
+    var seconds = Int(numbers.base_hold_seconds)
+    for _ in 0..@offenses { seconds *= 2 }
+    now = this_second()
+    @held = Held { since: now, until: now + min(seconds, numbers.max_hold_seconds) }
+    @offenses += 1
+  }
+}
+
+fn ModelLine.free(edit self, numbers: Numbers, take by: Text?) {
+  @held = none
+  @level = numbers.capacity
+  @freed = Freed { at: this_second(), by }
+}
+
+fn ModelHost.mask(self) -> Text {
+  Wire.all.filter(wire => @lines.get(wire)?.held is not none).map(wire => wire.name).join(",")
+}
+
+fn ModelHost.report(edit self, machine: Machine, fleet: Numbers, counts: Map<Wire, Int>) {
+  next_second()
+  second = this_second() - machine.lag
+  reply = @agent.post("/reports", report_body(second, counts.map((wire, n) => (wire.name, n))))
+
+  for wire, _ in counts {
+    _ = @lines.get_or_insert(wire, ModelLine { level: fleet.capacity })
+  }
+
+  missed = if @last_second is some(last) { second - last - 1 } else { 0 }
+  for wire in @lines.keys() {
+    edit line = @lines[wire]
+    line.count_second(line.own else fleet, counts.get(wire) else 0, missed, second)
+  }
+
+  @last_second = second
+  expect reply.json_at("counted") == "true" and mask_in(reply) == @mask()
+}
+
+fn next_second() { wait(Duration.from_ms(1100 - checkpoint().at % 1000)) }
+
+data ShownHold is Json { since: Moment, until: Moment, quiet_for_seconds: Int }
+data ShownRelease is Json { at: Moment, by: Text? }
+
+data Shown is Json {
+  host: Text,
+  line: Text,
+  level: Int,
+  capacity: Int,
+  offenses: Int,
+  hold: ShownHold?,
+  last_release: ShownRelease?,
+  own_policy: Numbers?,
+}
+
+fn shown_at(person: TestClient, path: Str) -> List<Shown> {
+  json.decode_strict<List<Shown>>(person.get(path).json_at("lines"))
+}
+
+fn expect_same(shown: Shown, line: ModelLine, fleet: Numbers) {
+  capacity = (line.own else fleet).capacity
+  expect shown.capacity == capacity and shown.level == min(line.level, capacity)
+  expect shown.offenses == line.offenses and shown.own_policy == line.own
+  expect shown.hold.map(
+    hold => (hold.since.seconds(), hold.until.seconds(), hold.quiet_for_seconds)
+  ) == line.held.map(held => (held.since, held.until, held.quiet_counts.size))
+  expect shown.last_release.map(release => Freed { at: release.at.seconds(), by: release.by })
+    == line.freed
+}
+
+fn expect_agreement(person: TestClient, hosts: [ModelHost], fleet: Numbers) {
+  var board = List<Shown>()
+  for machine in Machine.all {
+    lines = hosts[Int(machine)].lines
+    wires = Wire.all.filter(wire => lines.has(wire))
+    listed = shown_at(person, "/hosts/{machine.name}/lines")
+    expect listed.map(shown => "{shown.host}/{shown.line}")
+      == wires.map(wire => "{machine.name}/{wire.name}")
+    for index, wire in wires { expect_same(listed[index], lines[wire], fleet) }
+    board.append(listed.filter(shown => shown.hold is not none))
+  }
+
+  expect shown_at(person, "/board") == board
+}
+
+fn path_of(machine: Machine, wire: Wire) -> Text { "/hosts/{machine.name}/lines/{wire.name}" }
+
+// Each run begins with a storm on both hosts, and ends with enough calm to release every line.
+const opening: List<Step> = [:report(:db1, 12, 4), :report(:db10, none, 12)]
+const ending: List<Step> = [:calm(:db1, 5), :calm(:db1, 3), :calm(:db10, 5), :calm(:db10, 3)]
+
+test "the server follows a plain model" (first_numbers: Numbers, steps: Steps) {
+  set_time_limit(120s)
+  with_server(() => {
+    lead = log_in("lead")
+    var hosts = Machine.all.map(machine => ModelHost { agent: new_agent(lead, machine.name) })
+    var fleet = first_numbers
+    _ = lead.put("/policy", json.encode(fleet))
+
+    for step in opening + steps + ending {
+      match step {
+        :report(machine, disk, nic) => {
+          var counts = Map<Wire, Int>()
+          if disk is some(count) { counts[:disk] = count }
+          if nic is some(count) { counts[:nic] = count }
+          hosts[Int(machine)].report(machine, fleet, counts)
+        }
+        :calm(machine, seconds) => for _ in 0..seconds {
+          hosts[Int(machine)].report(machine, fleet, Map())
+        }
+        :repeat(machine) => if hosts[Int(machine)].last_second is some(last) {
+          host = hosts[Int(machine)]
+          if this_second() - last < 60 {
+            reply = host.agent.post("/reports", report_body(last, [("disk", 99), ("usb", 99)]))
+            expect reply.json_at("counted") == "false" and mask_in(reply) == host.mask()
+          }
+        }
+        :pause(seconds) => wait(Duration.from_seconds(seconds))
+        :release(machine, wire) => {
+          next_second()
+          status = lead.post("{path_of(machine, wire)}/release", "").status()
+          if edit hosts[Int(machine)].lines.get(wire) is some(line) {
+            expect status == if line.held is none { 409 } else { 200 }
+            if line.held is not none { line.free(line.own else fleet, "lead@example.com") }
+          } else {
+            expect status == 404
+          }
+        }
+        :tune_fleet(numbers) => {
+          expect lead.put("/policy", json.encode(numbers)).status() == 200
+          fleet = numbers
+        }
+        :tune_line(machine, wire, numbers) => {
+          expect lead.put("{path_of(machine, wire)}/policy", json.encode(numbers)).status() == 200
+          new = ModelLine { level: numbers.capacity }
+          hosts[Int(machine)].lines.get_or_insert(wire, new).own = numbers
+        }
+        :untune_line(machine, wire) => {
+          status = lead.delete("{path_of(machine, wire)}/policy").status()
+          expect status == if hosts[Int(machine)].lines.has(wire) { 204 } else { 404 }
+          if edit hosts[Int(machine)].lines.get(wire) is some(line) { line.own = none }
+        }
+        :replace_host(machine) => {
+          expect lead.delete("/hosts/{machine.name}").status() == 204
+          hosts[Int(machine)] = ModelHost { agent: new_agent(lead, machine.name) }
+        }
+        :restart => {
+          power_loss()
+          start([])
+        }
+      }
+
+      expect_agreement(lead, hosts, fleet)
+    }
+
+    expect shown_at(lead, "/board").is_empty()
+  })
+}
