@@ -69,7 +69,14 @@ fn show_board(_: SignedIn<Text>, request: Request, wanted: Wanted) -> Lines {
 
 // Sends `changed` at once, and again whenever a line joins or leaves the board.
 fn watch(caller: SignedIn<Text>, edit out: http.Stream, request: Request) {
-  updates.notify_on_change(request, caller.id, edit out, () => database.state().board_version())
+  updates.notify_on_change(request, caller.id, edit out, () => {
+    version = database.state().board_version()
+
+    // The server only checks a stream's caller every 30 s. The members are read last, so that
+    // someone who is removed hears of nothing that was saved afterward.
+    _ = try database.members().get(caller.id)
+    version
+  })
 }
 
 fn list_lines(_: SignedIn<Text>, request: Request, host: Str, wanted: Wanted) -> Lines {

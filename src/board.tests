@@ -1,6 +1,6 @@
 import server/scenarios { anonymous, power_loss, start }
 import ./scene {
-  log_in, new_agent, new_engineer, seconds_to_release, storm, this_second, tick, with_server,
+  id_of, log_in, new_agent, new_engineer, seconds_to_release, storm, this_second, tick, with_server,
 }
 
 with scenarios
@@ -95,5 +95,30 @@ test "neither a stranger nor an agent sees the board" {
       expect client.get("/board").status() == 401
       expect client.stream("/board/events").response.status() == 401
     }
+  })
+}
+
+test "a watcher who is removed hears nothing more" {
+  with_server(() => {
+    lead = log_in("lead")
+    (ann, agent) = (new_engineer(lead, "ann"), new_agent(lead, "db1"))
+    live = ann.stream("/board/events")
+    expect live.read_for(2s).size == 1
+
+    expect lead.delete("/people/{id_of("ann")}").status() == 204
+    _ = tick(agent, [("disk", storm)])
+    expect live.next(2s).end is :truncated
+  })
+}
+
+test "logging out shuts the board at once, and its events within half a minute" {
+  with_server(() => {
+    lead = log_in("lead")
+    live = lead.stream("/board/events")
+    expect live.read_for(2s).size == 1
+
+    expect lead.post("/logout", "").status() == 204
+    expect lead.get("/board").status() == 401
+    expect live.next(30s).end is :truncated
   })
 }
