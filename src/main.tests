@@ -3,10 +3,11 @@ import json
 import server/access_test { Customer }
 import server/request_search
 import server/scenarios { TestClient, anonymous, checkpoint, power_loss, start, wait }
+import server/two_worlds
 import ./policy { first_policy, Policy }
 import ./scene {
-  id_of, log_in, mailed_code, new_agent, new_engineer, send_invitation, storm, this_second, tick,
-  with_server,
+  id_of, log_in, mailed_code, new_agent, new_engineer, report_body, send_invitation, storm,
+  this_second, tick, try_login, with_server,
 }
 
 with scenarios
@@ -46,6 +47,36 @@ test "each route refuses those who may not use it" {
 
 test "no sequence of requests breaks a rule, panics or gets a 500" (seed: request_search.Seed) {
   request_search.run(with_server, seed, set_up)
+}
+
+test "neither a stranger nor another host's agent can tell that a line is quarantined" {
+  two_worlds.run(with_server, worlds => {
+    lead = log_in("lead")
+    (db, web) = (new_agent(lead, "db1"), new_agent(lead, "web1"))
+    second = this_second()
+    _ = worlds.secretly_either(
+      owner: lead,
+      outsiders: [web, anonymous()],
+      () => db.post("/reports", report_body(second, [("disk", storm)])),
+      () => db.post("/reports", report_body(second, [("disk", 0)])),
+    )
+    _ = tick(web, [("disk", 0), ("nic", storm)])
+    worlds.also_get(["/hosts/db1/lines/disk"])
+  })
+}
+
+test "neither a stranger nor an agent can tell who has been invited" {
+  two_worlds.run(with_server, worlds => {
+    lead = log_in("lead")
+    agent = new_agent(lead, "db1")
+    _ = worlds.secretly(
+      owner: lead,
+      outsiders: [agent, anonymous()],
+      () => send_invitation(lead, "ann"),
+    )
+    _ = anonymous().post("/forgot", `{"name":"ann@example.com"}`)
+    _ = try_login("ann", "a guessed password")
+  })
 }
 
 type Few = Int where 1 <= it <= 6

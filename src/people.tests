@@ -1,8 +1,8 @@
 import tasks
-import server/scenarios { TestClient, kill, start }
+import server/scenarios { TestClient, anonymous, as_user, kill, move_clock, start }
 import ./scene {
-  choose_password, id_of, send_invitation, log_in, mailed_code, new_engineer, try_login,
-  with_server,
+  choose_password, id_of, send_invitation, log_in, mailed_code, new_agent, new_engineer,
+  report_body, storm, this_second, tick, try_login, with_server,
 }
 
 with scenarios
@@ -25,6 +25,26 @@ test "an invited engineer chooses a password, and can't invite anyone" {
     expect lead.get("/people").text_at("people.1.role") == "engineer"
     expect send_invitation(log_in("ann"), "bo").status() == 403
     expect send_invitation(lead, "ann").status() == 409
+  })
+}
+
+test "inviting someone again ends their first link" {
+  with_server(() => {
+    lead = log_in("lead")
+    first = mailed_code("ann", () => { _ = send_invitation(lead, "ann") })
+    second = mailed_code("ann", () => { expect send_invitation(lead, "ann").status() == 201 })
+    expect choose_password(first, "ann password").status() == 403
+    expect choose_password(second, "ann password").status() == 200
+  })
+}
+
+test "an invitation lasts a week" {
+  with_server(() => {
+    code = mailed_code("ann", () => { _ = send_invitation(log_in("lead"), "ann") })
+    move_clock(7 * 24h - 1m)
+    expect anonymous().get("/reset?code={code}").status() == 200
+    move_clock(2m)
+    expect choose_password(code, "ann password").status() == 403
   })
 }
 
@@ -51,6 +71,22 @@ test "removing a lead withdraws their open invitations, and no others" {
     expect choose_password(withdrawn, "bo password").status() == 403
     expect choose_password(kept, "cy password").status() == 200
     expect try_login("ann", "ann password").status() == 200
+  })
+}
+
+test "a host's keys work side by side, and outlast the lead who made them" {
+  with_server(() => {
+    (lead, other) = (log_in("lead"), second_lead())
+    first = new_agent(other, "db1")
+    second = as_user("spare").with_login(other.post("/hosts/db1/keys", "\{}"), token_at: "key")
+    expect lead.delete("/people/{id_of("max")}").status() == 204
+    expect tick(first, [("disk", storm)]) == "disk"
+
+    // Revoking one leaves the other, which reports for the same lines.
+    id = lead.get("/hosts/db1/keys").text_at("keys.0.id")
+    expect lead.delete("/hosts/db1/keys/{id}").status() == 204
+    expect first.post("/reports", report_body(this_second(), [])).status() == 401
+    expect tick(second, []) == "disk"
   })
 }
 
