@@ -24,6 +24,8 @@ test "the board lists just the quarantined lines, in pages, and survives a power
     expect rest.int_at("lines.size") == 1 and rest.text_at("lines.0.host") == "web1"
 
     expect ann.get("/hosts/db1/lines").int_at("lines.size") == 2
+    next = ann.get("/hosts/db1/lines?limit=1").text_at("next")
+    expect ann.get("/hosts/db1/lines?from={next}").text_at("lines.0.line") == "nic"
     nic = ann.get("/hosts/db1/lines/nic")
     expect nic.int_at("level") == 230_000 and nic.json_at("hold") == "null"
     expect ann.get("/hosts/db1/lines/usb").status() == 404

@@ -25,6 +25,9 @@ test "the list of hosts shows when each last reported" {
     listed = lead.get("/hosts")
     expect listed.text_at("hosts.0.last_report") == "{Moment.from_seconds(this_second())}"
     expect listed.json_at("hosts.1.last_report") == "null"
+
+    next = lead.get("/hosts?limit=1").text_at("next")
+    expect lead.get("/hosts?from={next}").text_at("hosts.0.name") == "db2"
   })
 }
 

@@ -76,6 +76,8 @@ test "neither a stranger nor an agent can tell who has been invited" {
     )
     _ = anonymous().post("/forgot", `{"name":"ann@example.com"}`)
     _ = try_login("ann", "a guessed password")
+    _ = tick(agent, [("disk", storm)])
+    for outsider in [agent, anonymous()] { _ = outsider.post("/hosts/db1/lines/disk/release", "") }
   })
 }
 

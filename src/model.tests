@@ -202,7 +202,8 @@ test "the server follows a plain model" (first_numbers: Numbers, steps: Steps) {
           fleet = numbers
         }
         :tune_line(machine, wire, numbers) => {
-          expect lead.put("{path_of(machine, wire)}/policy", json.encode(numbers)).status() == 200
+          reply = lead.put("{path_of(machine, wire)}/policy", json.encode(numbers))
+          expect reply.status() == 200 and reply.body == lead.get(path_of(machine, wire)).body
           new = ModelLine { level: numbers.capacity }
           hosts[Int(machine)].lines.get_or_insert(wire, new).own = numbers
         }

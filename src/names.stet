@@ -23,4 +23,6 @@ fn is_segment(name: Str) -> Bool { 1 <= name.size <= 253 and name != "." and nam
 expect is_host_name("db-7.rack_2")
 expect ["", ".", "..", "DB7", "a/b", "a b"].all(name => not is_host_name(name))
 expect is_line_name("ahci[0000:00:17.0]") and is_line_name("PCIe PME")
-expect ["", "..", "a/b", "a\nb", "é"].all(name => not is_line_name(name))
+expect ["", "..", "a/b", "a\\b", "a\nb", "é"].all(name => not is_line_name(name))
+expect is_host_name("a".repeat(253)) and not is_host_name("a".repeat(254))
+expect is_line_name("a".repeat(128)) and not is_line_name("a".repeat(129))

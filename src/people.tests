@@ -28,6 +28,16 @@ test "an invited engineer chooses a password, and can't invite anyone" {
   })
 }
 
+test "people are listed in pages, with their roles" {
+  with_server(() => {
+    lead = log_in("lead")
+    _ = send_invitation(lead, "ann")
+    first = lead.get("/people?limit=1")
+    expect first.text_at("people.0.role") == "lead"
+    expect lead.get("/people?from={first.text_at("next")}").text_at("people.0.role") == "engineer"
+  })
+}
+
 test "inviting someone again ends their first link" {
   with_server(() => {
     lead = log_in("lead")
