@@ -7,6 +7,9 @@
   the one exception: it works at once, records who did it, and leaves the repeat count as it is.
 - **Is an offense ever forgiven?** The spec doesn't say so, and a line's repeat count never falls. A
   line that stormed often a year ago still gets the ceiling today.
+- **What should happen to a host's 10,001st line?** The spec has no limit. A report that would pass
+  ours is refused whole, with 409, and lines are only forgotten with their host. So an agent that keeps
+  naming such a line leaves its whole host unguarded, until it stops or a lead replaces the host.
 
 ## Rules that must always hold
 1. A bucket's level never goes below zero or above its capacity.
@@ -15,10 +18,11 @@
 3. A line's hold is the base hold times two to the power of its repeat count, capped at the ceiling,
    however often it has offended.
 4. Unless an engineer releases it by hand, a line is released only when its hold has passed and it
-   has stayed under its quiet threshold for the whole quiet period.
+   has stayed under its quiet threshold for the whole quiet period. Then it is released.
 5. A report for a line that's already quarantined never shortens its hold.
 6. An agent's key reports for its own host and does nothing else, and a revoked key does nothing.
-7. Only people whom a lead let in can see the board, release a line or tune the rates.
+7. An agent is told to mask all of its host's quarantined lines, and no others.
+8. Only people whom a lead let in can see the board, release a line or tune the rates.
 
 ## Other rules
 - A lead can remove anyone but themselves. That withdraws the person's invitations that haven't been

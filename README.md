@@ -71,26 +71,50 @@ up to 128 printable ASCII characters, without slashes.
 
 Each second a bucket gains `rate` tokens and loses one for each interrupt, and it's drained when that
 leaves none. A first offense gets the base hold. A second is quiet if it has fewer interrupts than
-`quiet_threshold`. NOTES.md has the finer rules, and two open questions.
+`quiet_threshold`. NOTES.md has the finer rules, and the open questions.
 
 ## What's proved, and what's tested
-Proved, for every count and policy:
-- A bucket's level stays between zero and its capacity, and its arithmetic can't overflow.
+**Proved of one line,** for every count and policy:
+- A bucket's level stays between zero and its capacity. It gains the rate in each second, reported or
+  not, and loses one for each interrupt. Counting a second can't overflow.
 - A second's count quarantines a free line exactly when it drains the bucket, and never if it's under
   the line's rate.
-- The hold is the base hold times two to the power of the repeat count, capped at the ceiling, with
-  no overflow.
+- The hold is the base hold times two to the power of the repeat count, capped at the ceiling.
 - A second's count releases a line only once its hold has passed, and every second of the quiet
   period was reported and under the threshold.
-- No route moves the end of a hold, or frees a line before then, except a person's release by hand
-  or the removal of its host. This takes the store's library on trust.
+- A held line that's reported quiet for a whole quiet period is released by the end of it, if its hold
+  has passed by then on both the service's clock and the host's. This supposes that its policy isn't
+  changed during that period.
+- A line is shown with its hold's real start and end, and with a level that's within its capacity.
 
-That each line is given its own count and policy from a report, and that the agent is told of just
-the held lines, is only tested.
+**Proved of each report:**
+- It's refused for its clock exactly when that's over a minute off.
+- If its second is new, each of the host's lines takes one step, with its own count, its own policy or
+  else the fleet's, and the number of seconds that were missed. Other hosts' lines are left alone.
+- If its second isn't new, nothing changes. NOTES.md has the exception for a clock that's set back.
+- `mask` has all of the host's quarantined lines, and no others.
 
-Checked at every change: an agent changes only its own host, only people tune policies, and only leads
-add or remove hosts.
+These proofs begin once the report has been read and its key's host found, and end before the answer
+is written as JSON. Those three jobs are only tested. The store can still refuse a report, as when its
+disk is full or the host would have too many lines.
 
-Only tested: that a quiet line does get released, that a repeated report counts once, who may use each
-route, invitations, password links, revoking keys, the live board, and that holds survive crashes and
-disk faults.
+**Proved of every route,** and also checked at every change:
+- A hold's start and end never move. A line leaves quarantine early only by the removal of its host,
+  or by a release by hand that records who did it.
+- Any other release comes with a report that follows the rest of an unbroken quiet period. These rules
+  can't see a report's counts, so they rely on the proofs above for those. package.stet lets only
+  src/reports.stet give a line a count.
+- A hold begins only with a report that leaves the bucket empty, and has the length given above. The
+  repeat count rises by one then, and otherwise stays as it is until the host is removed.
+- A released line starts with a full bucket, of its own capacity.
+
+The proofs about reports and routes take the store's library on trust.
+
+**Checked at every change, but not proved:** an agent changes only its own host, only people tune
+policies, only leads add or remove hosts, and a host has at most 10,000 lines.
+
+**Only tested:** who may use each route, invitations, password links, revoking keys, that tuning and a
+release by hand are accepted, which lines the board lists and its other fields, the live events, and
+that holds survive crashes and disk faults. So is that neither a stranger nor another host's agent can
+tell from a reply that a line is held, or that someone was invited. src/model.tests compares the whole
+server with a plain model.
