@@ -131,3 +131,22 @@ test "whatever fails, a line that the agent was told to mask stays masked" {
     expect mask_in(retry) == "disk"
   })
 }
+
+test "a backlog doesn't end a hold early, whatever the host's clock says" {
+  with_server(() => {
+    lead = log_in("lead")
+    agent = new_agent(lead, "db1")
+    first = this_second() + each(0, 25, 55)
+    _ = agent.post("/reports", report_body(first, [("disk", storm)]))
+
+    // The agent is cut off for the whole hold. The line is quiet for half of it, and storms again.
+    wait(31s)
+    for after in 1..=31 {
+      count = if after <= 15 { 0 } else { storm }
+      expect mask_in(agent.post("/reports", report_body(first + after, [("disk", count)])))
+        == "disk"
+    }
+
+    expect lead.get("/hosts/db1/lines/disk").int_at("offenses") == 1
+  })
+}
