@@ -150,13 +150,30 @@ pub proof fn is_released_only_when_quiet(
 // What `after_report` is given.
 pub data Step { sample: Sample, missed: Size, now: Moment }
 
-// Whether `steps` are quiet seconds in a row, which take a line through `lines`, one after another.
-spec fn is_quiet_spell(lines: [Line], steps: [Step], policy: Policy) -> Bool {
+// Whether `steps` take a line through `lines`, one after another.
+spec fn is_history(lines: [Line], steps: [Step], policy: Policy) -> Bool {
   lines.size == steps.size + 1 and every i in 0..steps.size {
+    lines[i + 1] == lines[i].after_report(policy, steps[i].sample, steps[i].missed, steps[i].now)
+  }
+}
+
+// **A line serves its whole hold in its host's own seconds,** however far apart the two clocks are,
+// and however late the reports arrive. The first step is the storm.
+pub proof fn serves_its_whole_hold(lines: [Line], steps: [Step], policy: Policy) {
+  require steps.size > 0, is_history(lines, steps, policy)
+  require lines[0].hold is none, lines[1].hold is not none
+  require every step in steps {
+    step.sample.second < steps[0].sample.second + policy.hold_seconds(lines[0].offenses)
+  }
+
+  claim lines[steps.size].hold is not none
+}
+
+// Whether `steps` are also quiet seconds in a row.
+spec fn is_quiet_spell(lines: [Line], steps: [Step], policy: Policy) -> Bool {
+  is_history(lines, steps, policy) and every i in 0..steps.size {
     steps[i].sample.second == steps[0].sample.second + i
       and steps[i].sample.count < policy.quiet_threshold
-      and lines[i + 1]
-        == lines[i].after_report(policy, steps[i].sample, steps[i].missed, steps[i].now)
   }
 }
 
