@@ -33,7 +33,8 @@
 - A key belongs to its host, and keeps working when the lead who made it leaves. A host may have
   several at once, so that one can be replaced without a gap.
 - A hold runs by the service's clock, from when the storm's report arrives. It ends with the first
-  report whose own second is past it too, so a host whose clock is slow waits that much longer.
+  report whose own second is past it too, so a host whose clock is slow waits that much longer. That
+  second also has to be a whole hold after the storm's, so a host whose clock is fast gains nothing.
 - More storming during a hold isn't a new offense, and doesn't lengthen the hold. It only starts the
   quiet period again. The quiet period may fall inside the hold.
 - A second that wasn't reported refills the buckets, but isn't quiet. So the lines of a host whose

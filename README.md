@@ -81,7 +81,8 @@ leaves none. A first offense gets the base hold. A second is quiet if it has few
   the line's rate.
 - The hold is the base hold times two to the power of the repeat count, capped at the ceiling.
 - A second's count releases a line only once its hold has passed, and every second of the quiet
-  period was reported and under the threshold.
+  period was reported and under the threshold. The hold is served in the host's own seconds too,
+  whatever its clock says and however late its reports arrive.
 - A held line that's reported quiet for a whole quiet period is released by the end of it, if its hold
   has passed by then on both the service's clock and the host's. This supposes that its policy isn't
   changed during that period.

@@ -4,8 +4,14 @@ import ./bucket { Bucket }
 import ./policy { Policy }
 import ./quiet { QuietRun, Sample }
 
-// `since` and `until` are by the service's clock.
-pub data Hold { since: Moment, until: Moment, quiet: QuietRun? = none }
+// `since` and `until` are by the service's clock. `host_until` is the hold's end by the host's,
+// counted from the storm's own second. Older rows don't have it, and go by `until` alone.
+pub data Hold {
+  since: Moment,
+  until: Moment,
+  quiet: QuietRun? = none,
+  host_until: Moment = Moment.epoch(),
+}
 
 // `by` is the engineer who released the line by hand, if one did.
 pub data Release { at: Moment, by: Text? }
@@ -44,7 +50,9 @@ pub fn Line.after_report(self, policy: Policy, sample: Sample, missed: Size, now
   spec seconds = min(policy.base_hold_seconds * 2.power(@offenses), policy.max_hold_seconds)
   claim if @hold is none { (result.hold is not none) == (sample.count >= tokens) }
   claim if @hold is none and result.hold is some(hold) {
-    hold.since == now and hold.until == now + Duration.from_seconds(seconds)
+    hold.since == now
+      and hold.until == now + Duration.from_seconds(seconds)
+      and hold.host_until == Moment.from_seconds(sample.second + seconds)
   }
 
   spec is_offense = @hold is none and result.hold is not none
@@ -56,9 +64,9 @@ pub fn Line.after_report(self, policy: Policy, sample: Sample, missed: Size, now
   // **A hold is never shortened,** whatever the report or the policy.
   claim if @hold is some(was) {
     if result.hold is some(hold) {
-      hold.since == was.since and hold.until == was.until
+      hold.since == was.since and hold.until == was.until and hold.host_until == was.host_until
     } else {
-      now >= was.until
+      now >= was.until and Moment.from_seconds(sample.second) >= was.host_until
     }
   }
 
@@ -90,17 +98,22 @@ pub fn Line.after_report(self, policy: Policy, sample: Sample, missed: Size, now
   }
 
   if not bucket.is_drained() { return Line { ..self, bucket } }
-  until = now + Duration.from_seconds(policy.hold_seconds(@offenses))
-  offenses = min(@offenses + 1, max_offenses)
-  Line { ..self, bucket, offenses, hold: Hold { since: now, until } }
+  length = policy.hold_seconds(@offenses)
+  hold = Hold {
+    since: now,
+    until: now + Duration.from_seconds(length),
+    host_until: Moment.from_seconds(sample.second + length),
+  }
+
+  Line { ..self, bucket, offenses: min(@offenses + 1, max_offenses), hold }
 }
 
-// The quiet run has to reach the end of the hold too. Otherwise a backlog of old reports, sent
-// after an outage, could release a line that has been storming since.
+// The quiet run has to reach the end of the hold too, by both clocks. Otherwise a backlog of old
+// reports, sent after an outage, could release a line that has been storming since.
 fn Hold.is_served(self, policy: Policy, now: Moment) -> Bool {
   run = @quiet else return false
   now >= @until
-    and Moment.from_seconds(run.last) >= @until
+    and Moment.from_seconds(run.last) >= max(@until, @host_until)
     and run.seconds() >= policy.quiet_seconds
 }
 
@@ -167,6 +180,19 @@ pub proof fn serves_its_whole_hold(lines: [Line], steps: [Step], policy: Policy)
   }
 
   claim lines[steps.size].hold is not none
+
+  spec end = steps[0].sample.second + policy.hold_seconds(lines[0].offenses)
+  is_held_before(end, lines, steps, policy, steps.size)
+}
+
+proof fn is_held_before(end: Int, lines: [Line], steps: [Step], policy: Policy, done: Size) {
+  require is_history(lines, steps, policy), 1 <= done <= steps.size
+  require lines[1].hold?.host_until.seconds() == some(end)
+  require every step in steps { step.sample.second < end }
+
+  claim lines[done].hold?.host_until == lines[1].hold?.host_until
+
+  if done > 1 { is_held_before(end, lines, steps, policy, done - 1) }
 }
 
 // Whether `steps` are also quiet seconds in a row.
@@ -180,11 +206,12 @@ spec fn is_quiet_spell(lines: [Line], steps: [Step], policy: Policy) -> Bool {
 // **No line is held for longer than it has to be.** Whatever came before, a held line that's
 // reported quiet for the whole quiet period has been released by the end of it, if its hold has
 // passed by then.
-pub proof fn is_released_once_served(lines: [Line], steps: [Step], policy: Policy, until: Moment) {
+pub proof fn is_released_once_served(lines: [Line], steps: [Step], policy: Policy, hold: Hold) {
   require steps.size == policy.quiet_seconds, is_quiet_spell(lines, steps, policy)
-  require lines[0].hold?.until == some(until)
-  require steps[steps.size - 1].now >= until
-  require Moment.from_seconds(steps[steps.size - 1].sample.second) >= until
+  require lines[0].hold == some(hold)
+  require steps[steps.size - 1].now >= hold.until
+  require Moment.from_seconds(steps[steps.size - 1].sample.second)
+    >= max(hold.until, hold.host_until)
 
   claim any line in lines { line.hold is none }
 
@@ -196,6 +223,7 @@ proof fn quiet_seconds_add_up(lines: [Line], steps: [Step], policy: Policy, done
 
   claim if every line in lines { line.hold is not none } {
     lines[done].hold?.until == lines[0].hold?.until
+      and lines[done].hold?.host_until == lines[0].hold?.host_until
       and (done == 0
         or (lines[done].hold?.quiet is some(run)
           and run.seconds() >= done

@@ -2,7 +2,7 @@
 import server/api_keys
 import server/saved_state { Tx }
 import server/store
-import ./line { Line, max_offenses }
+import ./line { Hold, Line, max_offenses }
 import ./policy { first_policy, Policy }
 import ./quiet { QuietRun, Second }
 
@@ -65,7 +65,7 @@ pub State is saved_state.Stored {
       hold = was?.hold else return true
       line = now else return not hosts.has(host)
       match line.hold {
-        some(next) => next.since == hold.since and next.until == hold.until
+        some(next) => next == Hold { ..hold, quiet: next.quiet }
         none => tx.now >= hold.until or is_released_by_hand(line, tx)
       }
     })
@@ -80,7 +80,7 @@ pub State is saved_state.Stored {
       line = now else return true
       if line.is_held() or is_released_by_hand(line, tx) { return true }
       second = second_reported(before, after, host) else return false
-      Moment.from_seconds(second) >= hold.until
+      Moment.from_seconds(second) >= max(hold.until, hold.host_until)
         and completes_quiet_period(hold.quiet, second, line.own_policy else policy)
     })
 
@@ -117,11 +117,12 @@ pub State is saved_state.Stored {
       hold = line.hold else return line.offenses == repeats
       if was?.hold is not none { return line.offenses == repeats }
       seconds = (line.own_policy else policy).hold_seconds(repeats)
-      second_reported(before, after, host) is not none
-        and line.bucket.level == 0
+      second = second_reported(before, after, host) else return false
+      line.bucket.level == 0
         and line.offenses == min(repeats + 1, max_offenses)
         and hold.since == tx.now
         and hold.until == tx.now + Duration.from_seconds(seconds)
+        and hold.host_until == Moment.from_seconds(second + seconds)
     })
 
     kept_holds_fit = tx.keeps_rule("a hold fits its offense", holds_fit)

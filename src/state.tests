@@ -6,8 +6,9 @@ import ./quiet { Sample }
 
 const disk: LineKey = ("db1", "disk")
 
-fn held_since(second: Second) -> Line {
-  storm = Sample { second, count: 1_000_000 }
+// The host's clock is `fast` seconds ahead of the service's.
+fn held_since(second: Second, fast: Int = 0) -> Line {
+  storm = Sample { second: Second(second + fast), count: 1_000_000 }
   Line.new(first_policy).after_report(first_policy, storm, 0, Moment.from_seconds(second))
 }
 
@@ -78,6 +79,7 @@ test "a hold is only cut short by hand" {
   held = held_since(130)
   expect broken_by(state => state.lines.put(disk, by_hand(held, "ann", now))) == rule
   expect broken_by(state => state.lines.put(disk, held_since(129))) == rule
+  expect broken_by(state => state.lines.put(disk, held_since(130, fast: -1))) == rule
   expect broken_by(state => state.lines.put(disk, Line.new(first_policy))) == rule
   expect broken_by(state => state.lines.remove(disk)) == rule
 
@@ -99,6 +101,12 @@ test "a line is quiet before it's released" {
   // No second is reported, or only one from before the hold's end.
   expect broken_by_report(quiet_for(9, last: 138), freed, second: 139) == rule
   expect broken_by_report(quiet_for(9, last: 128), freed, second: 129) == rule
+
+  // The hold has passed by the service's clock, but not by the host's.
+  expect broken_by_report(
+    reported(held_since(100, fast: 11), List.filled_by(9, i => Second(131 + i))),
+    freed,
+  ) == rule
 }
 
 test "the quiet period is the one in the line's own policy" {
@@ -147,6 +155,9 @@ test "a hold fits its offense" {
   expect broken_by_report(free, held_since(140)) == rule
   lax = Policy { ..first_policy, max_hold_seconds: 59 }
   expect broken_by_report(free, reported(free, [140], 1_000_000, lax)) == rule
+
+  // It isn't counted from the second that was reported.
+  expect broken_by_report(free, again, second: 141) == rule
 
   // The bucket isn't empty.
   expect broken_by_report(free, reported(again, [141], 1000)) == rule
