@@ -150,3 +150,15 @@ test "a backlog doesn't end a hold early, whatever the host's clock says" {
     expect lead.get("/hosts/db1/lines/disk").int_at("offenses") == 1
   })
 }
+
+test "a line that can't be added doesn't leave the host's other lines unguarded" {
+  set_time_limit(120s)
+  with_server(() => {
+    agent = new_agent(log_in("lead"), "db1")
+    (extra, has_room) = each(("one too many", false), ("gpu/mmu", true))
+    others = List.filled_by(if has_room { 0 } else { 9_998 }, i => "line {i}")
+    expect tick(agent, [("disk", storm), ("nic", 0)] + others.map(name => (name[..], 0))) == "disk"
+
+    expect tick(agent, [(extra, 0), ("nic", storm)]) == "disk,nic"
+  })
+}
