@@ -162,3 +162,11 @@ test "a line that can't be added doesn't leave the host's other lines unguarded"
     expect tick(agent, [(extra, 0), ("nic", storm)]) == "disk,nic"
   })
 }
+
+test "a storm is masked whatever the report's other lines are called" (names: Set<Text>) {
+  with_server(() => {
+    agent = new_agent(log_in("lead"), "db1")
+    others = names.keys().filter(name => name != "disk")
+    expect tick(agent, others.map(name => (name[..], 0)) + [("disk", storm)]) == "disk"
+  })
+}

@@ -144,16 +144,14 @@ pub State is saved_state.Stored {
         ))
     tx.guard_rule("an agent changes only its own host", own_host)
 
-    // A request can break this one, so it has a message, and the client gets a 409.
+    // Each route has to keep within this by itself. If it were left to refuse a report, the host's
+    // other lines would go uncounted too.
     within_quota = lines.all_changes(before.lines, ((host, _), was, _) => {
       was is not none or lines.count_under(host) <= 10_000
     })
 
-    tx.guard_rule(
-      "a host has at most 10,000 lines",
-      within_quota,
-      message: "A host can have at most 10,000 lines.",
-    )
+    kept_within_quota = tx.keeps_rule("a host has at most 10,000 lines", within_quota)
+    proved require kept_within_quota
   }
 }
 
