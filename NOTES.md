@@ -7,14 +7,14 @@
   the one exception: it works at once, records who did it, and leaves the repeat count as it is.
 - **Is an offense ever forgiven?** The spec doesn't say so, and a line's repeat count never falls. A
   line that stormed often a year ago still gets the ceiling today.
-- **What should happen to a host's 10,001st line?** The spec has no limit. A report that would pass
-  ours is refused whole, with 409, and lines are only forgotten with their host. So an agent that keeps
-  naming such a line leaves its whole host unguarded, until it stops or a lead replaces the host.
+- **Should a line that's gone be forgotten?** The spec has no limit on a host's lines. Ours is 10,000,
+  and lines are only forgotten with their host. So once a host has had that many, its new lines go
+  unguarded until a lead replaces it. The agent and the log are told, but the board doesn't show it.
 
 ## Rules that must always hold
 1. A bucket's level never goes below zero or above its capacity.
 2. A line is quarantined when it drains its bucket, and never otherwise. A report that's sent twice
-   counts once.
+   counts once, and a line that can't be added doesn't keep the others from being counted.
 3. A line's hold is the base hold times two to the power of its repeat count, capped at the ceiling,
    however often it has offended.
 4. Unless an engineer releases it by hand, a line is released only when its hold has passed and it
@@ -45,5 +45,6 @@
 - Tuning never changes a hold that has begun. The other numbers apply from the host's next report. A
   smaller capacity spills tokens, a larger one has to fill, and a quiet period starts again if it has
   a second that's no longer under the threshold.
-- A line that hasn't been reported yet can be tuned, which adds it.
+- A line that hasn't been reported yet can be tuned, which adds it. That gets 409 if the host is full.
+- New lines are added in the order that a report names them, while there's room.
 - Removing a host revokes its keys and forgets its lines, including any that are quarantined.

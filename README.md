@@ -31,7 +31,7 @@ In another shell, add a host, report a storm as its agent, and release the line:
 
     curl $desk/reports -H "Authorization: Bearer $key" \
       --json '{"second":'$(date +%s)',"counts":{"nvme0q1":900000,"eth0":1200}}'
-    # {"counted":true,"mask":["nvme0q1"]}
+    # {"counted":true,"mask":["nvme0q1"],"ignored":[]}
 
     curl $desk/board -H "$lead"
     curl -X POST $desk/hosts/db1/lines/nvme0q1/release -H "$lead"
@@ -43,7 +43,7 @@ Lists of people, hosts and lines take `?limit=`, and `?from=` with the last page
 
 | Who | Route | What it does |
 |-|-|-|
-| Agent | `POST /reports` | Takes `{second, counts}`, and answers `{counted, mask}` |
+| Agent | `POST /reports` | Takes `{second, counts}`, and answers `{counted, mask, ignored}` |
 | Engineer | `GET /board` | Lists the quarantined lines |
 | | `GET /board/events` | Sends the server-sent event `changed` when a line joins or leaves the board |
 | | `GET /hosts`, `GET /hosts/:host/lines`, `GET /hosts/:host/lines/:line` | Shows hosts and their lines |
@@ -63,7 +63,8 @@ minute of the service's clock. Send one every second, in order, even if `counts`
 that's left out raised nothing, and lines are only released by a report or by hand. It's safe to send
 one again, since a second that isn't newer than the last is answered with `"counted":false`. `mask`
 is the whole list, so unmask any line that isn't in it. A host can have 10,000 lines, whose names are
-up to 128 printable ASCII characters, without slashes.
+up to 128 printable ASCII characters, without slashes. A new line that doesn't fit those limits isn't
+guarded: it's listed in `ignored`, and the rest of the report still counts.
 
 **A policy** has these six numbers, each from 1 to a billion. A fleet starts with:
 
@@ -93,11 +94,13 @@ leaves none. A first offense gets the base hold. A second is quiet if it has few
 - If its second is new, each of the host's lines takes one step, with its own count, its own policy or
   else the fleet's, and the number of seconds that were missed. Other hosts' lines are left alone.
 - If its second isn't new, nothing changes. NOTES.md has the exception for a clock that's set back.
+- A line is only ignored if it's new, and either its name can't be used or its host has 10,000 lines.
+  Which names can be used is only tested.
 - `mask` has all of the host's quarantined lines, and no others.
 
 These proofs begin once the report has been read and its key's host found, and end before the answer
 is written as JSON. Those three jobs are only tested. The store can still refuse a report, as when its
-disk is full or the host would have too many lines.
+disk is full.
 
 **Proved of every route,** and also checked at every change:
 - A hold's start and end never move. A line leaves quarantine early only by the removal of its host,
@@ -108,11 +111,12 @@ disk is full or the host would have too many lines.
 - A hold begins only with a report that leaves the bucket empty, and has the length given above. The
   repeat count rises by one then, and otherwise stays as it is until the host is removed.
 - A released line starts with a full bucket, of its own capacity.
+- A host has at most 10,000 lines.
 
 The proofs about reports and routes take the store's library on trust.
 
 **Checked at every change, but not proved:** an agent changes only its own host, only people tune
-policies, only leads add or remove hosts, and a host has at most 10,000 lines.
+policies, and only leads add or remove hosts.
 
 **Only tested:** who may use each route, invitations, password links, revoking keys, that tuning and a
 release by hand are accepted, which lines the board lists and its other fields, the live events, and

@@ -52,6 +52,10 @@ fn tune_line(
 ) -> Response {
   database.write(request, caller, (state, _) => {
     _ = error.found(state.hosts.get(host))
+    if not state.lines.has((host, line)) and state.is_full(host) {
+      fail error.conflict("A host can have at most 10,000 lines.")
+    }
+
     var tuned = state.lines.get((host, line)) else Line.new(policy)
     tuned.own_policy = policy
     state.lines.put((host, line), tuned)

@@ -8,7 +8,7 @@ pub type HostName = Text
 pub type LineName = Text
   where is_line_name(it), "must be 1 to 128 printable ASCII characters, without slashes"
 
-fn is_line_name(name: Str) -> Bool {
+pub fn is_line_name(name: Str) -> Bool {
   is_segment(name)
     and name.size <= 128
     and name.bytes.all(b => b is ' '..='~' and b != '/' and b != '\\')

@@ -8,7 +8,7 @@ import server/saved_state { Tx }
 import server/verbs { Verbs }
 import ./bucket { Count }
 import ./line { Line }
-import ./names { LineName }
+import ./names { is_line_name }
 import ./policy { Policy }
 import ./quiet { Sample, Second }
 import ./state { database, LineKey, State }
@@ -23,17 +23,24 @@ pub fn add_routes(edit router: http.Router<Text>) {
   router.with(options, group => group.write("POST /reports", receive))
 }
 
-// A line that's left out raised no interrupts.
-data Report is Json { second: Second, counts: Map<LineName, Count> }
+// A line that's left out raised no interrupts. Any name is read, so that one which can't be used
+// doesn't leave the host's other lines unguarded.
+data Report is Json { second: Second, counts: Map<Text, Count> }
 
 // `mask` is every line of the host's that's quarantined, so a lost answer does no lasting harm.
-data Orders is Json { counted: Bool, mask: List<Text> }
+// `ignored` is the report's new lines that couldn't be added.
+data Orders is Json { counted: Bool, mask: List<Text>, ignored: List<Text> }
 
 fn receive(agent: SignedIn<Text>, request: Request, report: Report) -> Response {
   // A report's second tells a repeat. Storing an idempotency key every second would fill memory.
   database.write(request, rules.caller(agent).ignore_idempotency_key(), (state, tx) => {
     host = api_keys.team_of(tx.members, agent) else fail error.forbidden()
-    http.json_of(200, take_report(edit state, edit tx, host, report))
+    orders = take_report(edit state, edit tx, host, report)
+    if not orders.ignored.is_empty() {
+      tx.log_after_commit("couldn't add {orders.ignored.size} of the lines that {host} reported")
+    }
+
+    http.json_of(200, orders)
   })
 }
 
@@ -50,7 +57,7 @@ fn take_report(edit state: State, edit tx: Tx, host: Str, report: Report) -> Ord
   claim if succeeds { result.counted == (gap is not none) }
   claim if succeeds and gap is some(missed) {
     state.hosts.row(host)?.last_second == some(report.second) and every name: Text {
-      if line_before(before, (host, name), report) is some(line) {
+      if line_before(before, (host, name), report, result.ignored) is some(line) {
         state.lines.row((host, name))
           == some(stepped(line, name, before.policy, report, missed, time))
       } else {
@@ -59,6 +66,19 @@ fn take_report(edit state: State, edit tx: Tx, host: Str, report: Report) -> Ord
     }
   } else {
     identical(state, before)
+  }
+
+  // **A line is only ignored if it can't be added.** One that the host already has never is.
+  claim if succeeds {
+    every name in result.ignored {
+      before.lines.row((host, name)) is none
+        and (not is_line_name(name) or line_count(state, host) >= 10_000)
+    }
+  }
+
+  // No line is added past the quota, so the store never refuses a report for that.
+  claim line_count(state, host) <= 10_000 or every key: LineKey {
+    state.lines.row(key) is none or before.lines.row(key) is not none
   }
 
   // **Other hosts' lines are left alone.**
@@ -84,20 +104,22 @@ fn take_report(edit state: State, edit tx: Tx, host: Str, report: Report) -> Ord
 
   var row = state.hosts.get(host) else panic("a host's keys are revoked when it's removed")
   missed = seconds_missed(row.last_second, report.second, now)
-    else return Orders { counted: false, mask: held_lines(state, host) }
+    else return Orders { counted: false, mask: held_lines(state, host), ignored: [] }
   row.last_second = report.second
   state.hosts.put(host, row)
 
-  add_new_lines(edit state, host, report)
+  ignored = add_new_lines(edit state, host, report)
   step_lines(edit state, edit tx, host, report, missed)
-  Orders { counted: true, mask: held_lines(state, host) }
+  Orders { counted: true, mask: held_lines(state, host), ignored }
 }
+
+spec fn line_count(state: State, host: Str) -> Int { state.lines.count_in(:under(host)) }
 
 // The line that a report finds: the stored one, or a new one if this report is the first to name
 // it.
-spec fn line_before(state: State, key: LineKey, report: Report) -> Line? {
+spec fn line_before(state: State, key: LineKey, report: Report, ignored: [Text]) -> Line? {
   if state.lines.row(key) is some(line) { return line }
-  if report.counts.has(key.1) { Line.new(state.policy) } else { none }
+  if report.counts.has(key.1) and not ignored.has(key.1) { Line.new(state.policy) } else { none }
 }
 
 // The line after a report, which gives it its own count, under its own policy if it has one.
@@ -113,30 +135,52 @@ spec fn stepped(
   line.after_report(line.own_policy else fleet_policy, sample, missed, now)
 }
 
-fn add_new_lines(edit state: State, host: Str, report: Report) {
+// Adds lines in the report's order while there's room, and returns those that it couldn't add.
+fn add_new_lines(edit state: State, host: Str, report: Report) -> List<Text> {
   claim every key: LineKey {
     state.lines.row(key)
       == if key.0 == host {
-        line_before(old state, key, report)
+        line_before(old state, key, report, result)
       } else {
         (old state).lines.row(key)
       }
   }
 
+  claim every name in result {
+    (old state).lines.row((host, name)) is none
+      and (not is_line_name(name) or line_count(state, host) >= 10_000)
+  }
+
+  claim line_count(state, host) <= 10_000 or identical(state.lines, (old state).lines)
+
+  var ignored = List<Text>()
   for name, _ in report.counts {
     invariant every key: LineKey {
       state.lines.row(key)
         == if key.0 == host and not _rest.has(key.1) {
-          line_before(old state, key, report)
+          line_before(old state, key, report, ignored)
         } else {
           (old state).lines.row(key)
         }
     }
 
-    if not state.lines.has((host, name)) {
+    invariant every other in ignored {
+      not _rest.has(other)
+        and (old state).lines.row((host, other)) is none
+        and (not is_line_name(other) or line_count(state, host) >= 10_000)
+    }
+
+    invariant line_count(state, host) <= 10_000 or identical(state.lines, (old state).lines)
+
+    if state.lines.has((host, name)) { continue }
+    if is_line_name(name) and not state.is_full(host) {
       state.lines.insert((host, name), Line.new(state.policy))
+    } else {
+      ignored.push(name)
     }
   }
+
+  ignored
 }
 
 fn step_lines(edit state: State, edit tx: Tx, host: Str, report: Report, missed: Size) {
@@ -148,6 +192,8 @@ fn step_lines(edit state: State, edit tx: Tx, host: Str, report: Report, missed:
     }
   }
 
+  claim line_count(state, host) == line_count(old state, host)
+
   // This walks a snapshot, so that each line moves one step from where it was.
   snapshot = copy state.lines
   for entry in snapshot.all().under(host) {
@@ -158,6 +204,8 @@ fn step_lines(edit state: State, edit tx: Tx, host: Str, report: Report, missed:
         state.lines.row(key) == snapshot.row(key)
       }
     }
+
+    invariant line_count(state, host) == line_count(old state, host)
 
     (key, line) = (entry.key(), entry.value())
     name = key.1

@@ -1,5 +1,7 @@
+import json
 import tasks
 import server/scenarios { anonymous, move_clock, wait }
+import ./policy { first_policy }
 import ./scene {
   log_in, mask_in, new_agent, report_body, seconds_to_release, storm, this_second, tick,
   with_server,
@@ -95,7 +97,7 @@ test "a wrong clock doesn't leave a host unguarded once it's put right" {
 test "a bad report is refused, and the largest count isn't" {
   with_server(() => {
     agent = new_agent(log_in("lead"), "db1")
-    for counts in [`{"a":-1}`, `{"a":1.5}`, `{"":1}`, `{"a/b":1}`, `{"a":1,"a":2}`] {
+    for counts in [`{"a":-1}`, `{"a":1.5}`, `{"a":1,"a":2}`] {
       expect agent.post("/reports", "\{\"second\":{this_second()},\"counts\":{counts}}").status()
         == 400
     }
@@ -160,6 +162,35 @@ test "a line that can't be added doesn't leave the host's other lines unguarded"
     expect tick(agent, [("disk", storm), ("nic", 0)] + others.map(name => (name[..], 0))) == "disk"
 
     expect tick(agent, [(extra, 0), ("nic", storm)]) == "disk,nic"
+  })
+}
+
+test "a name that can't be used is ignored, and the agent is told so" {
+  with_server(() => {
+    lead = log_in("lead")
+    name = each("", "a/b", "a".repeat(129), "a".repeat(100_000))
+    reply = new_agent(lead, "db1").post("/reports", report_body(this_second(), [(name, storm)]))
+    expect reply.json_at("ignored") == json.encode([name]) and mask_in(reply) == ""
+    expect lead.get("/hosts/db1/lines").int_at("lines.size") == 0
+  })
+}
+
+test "a host takes lines up to its 10,000th, from a report or by tuning" {
+  set_time_limit(120s)
+  with_server(() => {
+    lead = log_in("lead")
+    agent = new_agent(lead, "db1")
+    names = List.filled_by(9_998, i => "line {i}")
+    _ = tick(agent, names.map(name => (name[..], 0)))
+    policy = json.encode(first_policy)
+    expect lead.put("/hosts/db1/lines/disk/policy", policy).status() == 200
+
+    counts: List<(Str, Int)> = [("nic", storm), ("usb", storm), ("disk", storm)]
+    reply = agent.post("/reports", report_body(this_second() + 1, counts))
+    expect mask_in(reply) == "disk,nic" and reply.json_at("ignored") == `["usb"]`
+    expect lead.put("/hosts/db1/lines/usb/policy", policy).status() == 409
+    expect lead.put("/hosts/db1/lines/nic/policy", policy).status() == 200
+    expect tick(new_agent(lead, "db10"), [("usb", storm)]) == "usb"
   })
 }
 

@@ -38,6 +38,8 @@ pub State is store.Tables
 // This rises whenever a line joins or leaves the board.
 pub fn State.board_version(self) -> Int { @versions.get("board") else 0 }
 
+pub fn State.is_full(self, host: Str) -> Bool { @lines.count_under(host) >= 10_000 }
+
 pub const database = saved_state.Database<State>.new()
 
 pub State is saved_state.Stored {

@@ -180,6 +180,17 @@ test "only a lead adds or removes a host" {
     == "only a lead adds or removes a host"
 }
 
+test "a host has at most 10,000 lines" {
+  added = each(9_999, 10_000)
+  broken = broken_by_ann(held_since(130), state => {
+    for index in 0..added {
+      state.lines.put(("db1", "line {index}"), Line.new(first_policy))
+    }
+  })
+
+  expect broken == if added == 10_000 { some("a host has at most 10,000 lines") } else { none }
+}
+
 test "an agent changes only its own host" {
   rule = "an agent changes only its own host"
   expect broken_by(state => state.lines.put(("db1", "nic"), Line.new(first_policy))) == rule

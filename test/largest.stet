@@ -9,7 +9,7 @@ data Login is Json { name: Text, password: Text }
 data Session is Json { token: Text }
 data NewKey is Json { key: Text }
 data Report is Json { second: Int, counts: Map<Text, Int> }
-data Orders is Json { counted: Bool, mask: List<Text> }
+data Orders is Json { counted: Bool, mask: List<Text>, ignored: List<Text> }
 data Row is Json { line: Text }
 data Board is Json { lines: List<Row>, next: Text? }
 
@@ -67,9 +67,8 @@ fn main() {
   agent = web.Client { site: web.site(url), auth: web.bearer_from_secret(copy key, url) }
 
   now = Clock.now().seconds()
-  too_many = web.Request { method: "POST", body: :json(json.encode(storm(now, max_lines + 1))) }
-  check(agent.send("/reports", too_many).status() == 409, "a line past the quota wasn't refused")
-  orders = agent.post_json<Orders>("/reports", json.encode(storm(now, max_lines)))
+  orders = agent.post_json<Orders>("/reports", json.encode(storm(now, max_lines + 1)))
+  check(orders.ignored == [max_lines.zero_pad(128)], "a line past the quota wasn't ignored")
   check(orders.counted and orders.mask.size == max_lines, "a storming line wasn't masked")
 
   // The holds are really on the disk.
