@@ -2,7 +2,10 @@ import json
 import tasks
 import server/scenarios { TestClient }
 import ./policy { first_policy }
-import ./scene { log_in, new_agent, new_engineer, seconds_to_release, storm, tick, with_server }
+import ./scene {
+  log_in, new_agent, new_engineer, report_body, seconds_to_release, storm, this_second, tick,
+  with_server,
+}
 
 with scenarios
 
@@ -105,6 +108,37 @@ test "a line whose name has a dot beside a semicolon isn't masked beyond an engi
     name = each("..;disk", "disk;.")
     if tick(new_agent(lead, "db1"), [(name, storm)]) == name {
       expect lead.post("/hosts/db1/lines/{name.percent_encode()}/release", "").status() == 200
+    }
+  })
+}
+
+// Paths give dots and semicolons a meaning, so those are drawn most.
+type Piece = dot | dots | semicolon | other(Printable)
+type Printable = u8 where ' ' <= it <= '~'
+
+fn spell(pieces: [Piece]) -> Text {
+  pieces
+    .map(piece => match piece {
+      :dot => "."
+      :dots => ".."
+      :semicolon => ";"
+      :other(byte) => "{Char(byte)}"
+    })
+    .join("")
+}
+
+test "any line that can be masked can be seen, tuned and released" (spellings: List<List<Piece>>) {
+  with_server(() => {
+    lead = log_in("lead")
+    names = Set.of(spellings.first_items(10).map(pieces => spell(pieces))).keys()
+    body = report_body(this_second(), names.map(name => (name[..], storm)))
+    reply = new_agent(lead, "db1").post("/reports", body)
+
+    for name in json.decode<List<Text>>(reply.json_at("mask")) {
+      path = "/hosts/db1/lines/{name.percent_encode()}"
+      expect lead.get(path).text_at("line") == name
+      expect lead.put("{path}/policy", json.encode(first_policy)).status() == 200
+      expect lead.post("{path}/release", "").status() == 200
     }
   })
 }
