@@ -46,5 +46,7 @@
   smaller capacity spills tokens, a larger one has to fill, and a quiet period starts again if it has
   a second that's no longer under the threshold.
 - A line that hasn't been reported yet can be tuned, which adds it. That gets 409 if the host is full.
+- A line's name has to work in a path. So it can't have a backslash, or be `.` or `..`, and nor can a
+  part of it that semicolons set apart.
 - New lines are added in the order that a report names them, while there's room.
 - Removing a host revokes its keys and forgets its lines, including any that are quarantined.

@@ -102,16 +102,6 @@ test "a policy that's incomplete or out of range is refused" {
   })
 }
 
-test "a line whose name has a dot beside a semicolon isn't masked beyond an engineer's reach" {
-  with_server(() => {
-    lead = log_in("lead")
-    name = each("..;disk", "disk;.")
-    if tick(new_agent(lead, "db1"), [(name, storm)]) == name {
-      expect lead.post("/hosts/db1/lines/{name.percent_encode()}/release", "").status() == 200
-    }
-  })
-}
-
 // Paths give dots and semicolons a meaning, so those are drawn most.
 type Piece = dot | dots | semicolon | other(Printable)
 type Printable = u8 where ' ' <= it <= '~'

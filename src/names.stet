@@ -6,7 +6,8 @@ pub type HostName = Text
 
 // Kernels use all sorts of punctuation, as in "mlx5_comp0@pci:0000:3b:00.0" or "PCIe PME".
 pub type LineName = Text
-  where is_line_name(it), "must be 1 to 128 printable ASCII characters, without slashes"
+  where is_line_name(it),
+    "must be 1 to 128 printable ASCII characters, without slashes or a . or .. segment"
 
 pub fn is_line_name(name: Str) -> Bool {
   is_segment(name)
@@ -18,11 +19,14 @@ fn is_host_name(name: Str) -> Bool {
   is_segment(name) and name.bytes.all(b => b is 'a'..='z' | '0'..='9' | '.' | '-' | '_')
 }
 
-fn is_segment(name: Str) -> Bool { 1 <= name.size <= 253 and name != "." and name != ".." }
+// The server refuses a path with a segment of . or .., even beside a semicolon.
+fn is_segment(name: Str) -> Bool {
+  1 <= name.size <= 253 and name.split(';').all(part => part != "." and part != "..")
+}
 
 expect is_host_name("db-7.rack_2")
 expect ["", ".", "..", "DB7", "a/b", "a b"].all(name => not is_host_name(name))
-expect is_line_name("ahci[0000:00:17.0]") and is_line_name("PCIe PME")
+expect is_line_name("ahci[0000:00:17.0]") and is_line_name("PCIe PME") and is_line_name("a.;...")
 expect ["", "..", "a/b", "a\\b", "a\nb", "é"].all(name => not is_line_name(name))
 expect is_host_name("a".repeat(253)) and not is_host_name("a".repeat(254))
 expect is_line_name("a".repeat(128)) and not is_line_name("a".repeat(129))

@@ -168,7 +168,7 @@ test "a line that can't be added doesn't leave the host's other lines unguarded"
 test "a name that can't be used is ignored, and the agent is told so" {
   with_server(() => {
     lead = log_in("lead")
-    name = each("", "a/b", "a".repeat(129), "a".repeat(100_000))
+    name = each("", "a/b", "..;disk", "disk;.", "a".repeat(129), "a".repeat(100_000))
     reply = new_agent(lead, "db1").post("/reports", report_body(this_second(), [(name, storm)]))
     expect reply.json_at("ignored") == json.encode([name]) and mask_in(reply) == ""
     expect lead.get("/hosts/db1/lines").int_at("lines.size") == 0
