@@ -1,6 +1,7 @@
 import server/scenarios { anonymous, power_loss, start }
 import ./scene {
-  id_of, log_in, new_agent, new_engineer, seconds_to_release, storm, this_second, tick, with_server,
+  choose_password, id_of, log_in, mailed_code, new_agent, new_engineer, seconds_to_release, storm,
+  this_second, tick, with_server,
 }
 
 with scenarios
@@ -113,14 +114,26 @@ test "a watcher who is removed hears nothing more" {
   })
 }
 
-test "logging out shuts the board at once, and its events within half a minute" {
+test "a watcher whose session has ended hears nothing more" {
   with_server(() => {
     lead = log_in("lead")
-    live = lead.stream("/board/events")
+    (ann, agent) = (new_engineer(lead, "ann"), new_agent(lead, "db1"))
+    code = mailed_code("ann", () => {
+      _ = anonymous().post("/forgot", `{"name":"ann@example.com"}`)
+    })
+
+    live = ann.stream("/board/events")
     expect live.read_for(2s).size == 1
 
-    expect lead.post("/logout", "").status() == 204
-    expect lead.get("/board").status() == 401
-    expect live.next(30s).end is :truncated
+    logs_out = each(true, false)
+    if logs_out {
+      expect ann.post("/logout", "").status() == 204
+    } else {
+      expect choose_password(code, "a better password").status() == 200
+    }
+
+    expect ann.get("/board").status() == 401
+    _ = tick(agent, [("disk", storm)])
+    expect live.next(2s).end is :truncated
   })
 }
