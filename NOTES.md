@@ -27,8 +27,7 @@
 ## Other rules
 - A lead can remove anyone but themselves. That withdraws the person's invitations that haven't been
   accepted, and leaves the engineers who have.
-- Someone who is removed gets no more of the board's events. After a logout or a new password, a
-  stream that's already open may go on for 30 seconds.
+- A removal, a logout or a new password ends the board's events too, even on a stream that's open.
 - Inviting someone again before they've accepted sends a new link, and ends the old one.
 - A key belongs to its host, and keeps working when the lead who made it leaves. A host may have
   several at once, so that one can be replaced without a gap.

@@ -1,7 +1,9 @@
 // What engineers watch: the board of quarantined lines, and each host's lines.
 import error
 import json { Json }
+import sse
 import server/http { Request, SignedIn }
+import server/rules
 import server/updates
 import server/verbs { Verbs }
 import ./line { Line }
@@ -67,16 +69,24 @@ fn show_board(_: SignedIn<Text>, request: Request, wanted: Wanted) -> Lines {
   })
 }
 
-// Sends `changed` at once, and again whenever a line joins or leaves the board.
+// Sends `changed` at once, and again whenever a line joins or leaves the board. `updates.stream`
+// checks the caller's session before each event, which `notify_on_change` only does every 30 s.
 fn watch(caller: SignedIn<Text>, edit out: http.Stream, request: Request) {
-  updates.notify_on_change(request, caller.id, edit out, () => {
-    version = database.state().board_version()
-
-    // The server only checks a stream's caller every 30 s. The members are read last, so that
-    // someone who is removed hears of nothing that was saved afterward.
-    _ = try database.members().get(caller.id)
-    version
-  })
+  unseen: Int? = none
+  updates.stream(
+    request,
+    rules.caller(caller),
+    updates.Options {},
+    edit out,
+    unseen,
+    () => (database.state(), database.members()),
+    (state, seen, events) => {
+      version = some(state.board_version())
+      if seen != version { events.push(sse.Event { name: "changed", data: "1" }) }
+      seen = version
+      :wait
+    },
+  )
 }
 
 fn list_lines(_: SignedIn<Text>, request: Request, host: Str, wanted: Wanted) -> Lines {
