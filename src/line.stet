@@ -79,6 +79,9 @@ pub fn Line.after_report(self, policy: Policy, sample: Sample, missed: Size, now
     }
   }
 
+  // A report never undoes an engineer's tuning.
+  claim result.own_policy == @own_policy
+
   // The bucket carries over to the next second, unless the line is released.
   claim result.bucket.capacity == policy.capacity
   claim if @hold is none or result.hold is not none {

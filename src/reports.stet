@@ -76,6 +76,13 @@ fn take_report(edit state: State, edit tx: Tx, host: Str, report: Report) -> Ord
     }
   }
 
+  // A name that can't be used is never added.
+  claim every name: Text {
+    is_line_name(name)
+      or before.lines.row((host, name)) is not none
+      or state.lines.row((host, name)) is none
+  }
+
   // No line is added past the quota, so the store never refuses a report for that.
   claim line_count(state, host) <= 10_000 or every key: LineKey {
     state.lines.row(key) is none or before.lines.row(key) is not none
@@ -151,6 +158,10 @@ fn add_new_lines(edit state: State, host: Str, report: Report) -> List<Text> {
       and (not is_line_name(name) or line_count(state, host) >= 10_000)
   }
 
+  claim every name, _ in report.counts {
+    is_line_name(name) or result.has(name) or (old state).lines.row((host, name)) is not none
+  }
+
   claim line_count(state, host) <= 10_000 or identical(state.lines, (old state).lines)
 
   var ignored = List<Text>()
@@ -168,6 +179,13 @@ fn add_new_lines(edit state: State, host: Str, report: Report) -> List<Text> {
       not _rest.has(other)
         and (old state).lines.row((host, other)) is none
         and (not is_line_name(other) or line_count(state, host) >= 10_000)
+    }
+
+    invariant every other, _ in report.counts {
+      _rest.has(other)
+        or is_line_name(other)
+        or ignored.has(other)
+        or (old state).lines.row((host, other)) is not none
     }
 
     invariant line_count(state, host) <= 10_000 or identical(state.lines, (old state).lines)
