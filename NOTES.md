@@ -7,6 +7,10 @@
   the one exception: it works at once, records who did it, and leaves the repeat count as it is.
 - **Is an offense ever forgiven?** The spec doesn't say so, and a line's repeat count never falls. A
   line that stormed often a year ago still gets the ceiling today.
+- **May a host go unguarded for a minute after its clock is set back?** A report is known by its second
+  alone. So if a clock that was 55 seconds fast is put right, the next 55 reports look like repeats,
+  and a storm in them isn't masked. That can last two minutes at most. Telling the two apart would
+  take a number in each report that only rises, which every agent would have to send.
 - **Should a line that's gone be forgotten?** The spec has no limit on a host's lines. Ours is 10,000,
   and lines are only forgotten with their host. So once a host has had that many, its new lines go
   unguarded until a lead replaces it. The agent and the log are told, but the board doesn't show it.
@@ -42,8 +46,9 @@
 - If the service's clock is set back past a host's last report by over a minute, that host's next
   report is counted as if it were the first.
 - Tuning never changes a hold that has begun. The other numbers apply from the host's next report. A
-  smaller capacity spills tokens, a larger one has to fill, and a quiet period starts again if it has
-  a second that's no longer under the threshold.
+  smaller capacity spills tokens, a larger one has to fill, and a quiet period starts again if any
+  second since the line went quiet is no longer under the threshold. A higher threshold doesn't make
+  earlier seconds quiet.
 - A line that hasn't been reported yet can be tuned, which adds it. That gets 409 if the host is full.
 - A line's name has to work in a path. So it can't have a backslash, or be `.` or `..`, and nor can a
   part of it that semicolons set apart.

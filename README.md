@@ -13,7 +13,7 @@ gone quiet. Engineers watch a live board, release lines by hand and tune the rat
 
 | Setting | Meaning |
 |-|-|
-| `LEAD_EMAIL`, `LEAD_PASSWORD` | Adds a lead, once for each address. Start with another address to add another lead |
+| `LEAD_EMAIL`, `LEAD_PASSWORD` | Adds a lead, once for each address. Start with another address to add another lead. It doesn't promote an engineer |
 | `PUBLIC_URL`, `MAIL_FROM` | Where mailed links lead, and who the mail is from |
 | `SMTP`, `SMTP_LOGIN` | The mail relay's `host:port`, or `log` to print mail. The login is optional, as `user:password@host` |
 | `HOST`, `PORT`, `DATA` | Where it listens and keeps its data: 127.0.0.1, 8080 and ./data by default |
@@ -64,7 +64,8 @@ that's left out raised nothing, and lines are only released by a report or by ha
 one again, since a second that isn't newer than the last is answered with `"counted":false`. `mask`
 is the whole list, so unmask any line that isn't in it. A host can have 10,000 lines, whose names are
 up to 128 printable ASCII characters, without slashes. A new line that doesn't fit those limits isn't
-guarded: it's listed in `ignored`, and the rest of the report still counts.
+guarded: it's listed in `ignored`, and the rest of the report still counts. But a report is refused
+whole if it's over 2 MB, names a line twice, or has a count that isn't a whole number from 0 to 2^63 - 1.
 
 **A policy** has these six numbers, each from 1 to a billion. A fleet starts with:
 
@@ -91,9 +92,11 @@ leaves none. A first offense gets the base hold. A second is quiet if it has few
 
 **Proved of each report:**
 - It's refused for its clock exactly when that's over a minute off.
-- If its second is new, each of the host's lines takes one step, with its own count, its own policy or
-  else the fleet's, and the number of seconds that were missed. Other hosts' lines are left alone.
-- If its second isn't new, nothing changes. NOTES.md has the exception for a clock that's set back.
+- If its second is later than the host's last, each of the host's lines takes one step, with its own
+  count, its own policy or else the fleet's, and the number of seconds that were missed. Other hosts'
+  lines are left alone.
+- Otherwise nothing changes, even if that second was never counted. So a storm is missed if its report
+  is overtaken by a later one. NOTES.md says what happens when a clock is set back.
 - A line is only ignored if it's new, and either its name can't be used or its host has 10,000 lines.
   Which names can be used is only tested.
 - `mask` has all of the host's quarantined lines, and no others.
