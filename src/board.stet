@@ -1,7 +1,6 @@
 // What engineers watch: the board of quarantined lines, and each host's lines.
 import error
 import json { Json }
-import sse
 import server/http { Request, SignedIn }
 import server/rules
 import server/updates
@@ -69,24 +68,16 @@ fn show_board(_: SignedIn<Text>, request: Request, wanted: Wanted) -> Lines {
   })
 }
 
-// Sends `changed` at once, and again whenever a line joins or leaves the board. `updates.stream`
-// checks the caller's session before each event, which `notify_on_change` only does every 30 s.
+// Sends `changed` at once, and again whenever a line joins or leaves the board.
 fn watch(caller: SignedIn<Text>, edit out: http.Stream, request: Request) {
-  unseen: Int? = none
-  updates.stream(
-    request,
-    rules.caller(caller),
-    updates.Options {},
-    edit out,
-    unseen,
-    () => (database.state(), database.members()),
-    (state, seen, events) => {
-      version = some(state.board_version())
-      if seen != version { events.push(sse.Event { name: "changed", data: "1" }) }
-      seen = version
-      :wait
-    },
-  )
+  updates.notify_on_change(request, caller.id, edit out, () => {
+    version = database.state().board_version()
+
+    // The server only checks a stream's caller every 30 s. The sessions are read last, so that
+    // someone whose session has ended hears of nothing that was saved afterward.
+    sessions = database.members().list_sessions(rules.caller(caller))
+    if sessions.any(session => session.is_current) { version } else { none }
+  })
 }
 
 fn list_lines(_: SignedIn<Text>, request: Request, host: Str, wanted: Wanted) -> Lines {

@@ -137,3 +137,17 @@ test "a watcher whose session has ended hears nothing more" {
     expect live.next(2s).end is :truncated
   })
 }
+
+test "logging out ends that session's events, and not those of the person's other one" {
+  with_server(() => {
+    (leaving, staying) = (log_in("lead"), log_in("lead"))
+    agent = new_agent(staying, "db1")
+    (ended, live) = (leaving.stream("/board/events"), staying.stream("/board/events"))
+    expect ended.read_for(2s).size == 1 and live.read_for(2s).size == 1
+
+    expect leaving.post("/logout", "").status() == 204
+    _ = tick(agent, [("disk", storm)])
+    expect ended.next(2s).end is :truncated
+    expect live.read_for(2s).size == 1
+  })
+}
