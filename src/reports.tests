@@ -201,3 +201,19 @@ test "a storm is masked whatever the report's other lines are called" (names: Se
     expect tick(agent, others.map(name => (name[..], 0)) + [("disk", storm)]) == "disk"
   })
 }
+
+test "an agent whose clock is set back is told which second to go on from" {
+  with_server(() => {
+    agent = new_agent(log_in("lead"), "db5")
+    now = this_second()
+    _ = agent.post("/reports", report_body(now + 45, []))
+
+    missed = agent.post("/reports", report_body(now, [("nic", 900_000)]))
+    expect missed.json_at("counted") == "false" and mask_in(missed) == ""
+    expect missed.int_at("last_second") == now + 45
+
+    caught = agent.post("/reports", report_body(now + 46, [("nic", 900_000)]))
+    expect caught.json_at("counted") == "true" and mask_in(caught) == "nic"
+    expect caught.int_at("last_second") == now + 46
+  })
+}
