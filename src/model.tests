@@ -1,8 +1,8 @@
 // Runs the real server beside a plain model of SPEC.md and NOTES.md, which shares no code with it.
 // After each step, they have to agree on all that agents and engineers are told.
 import json { Json }
-import server/scenarios { TestClient, checkpoint, power_loss, start, wait }
-import ./scene { log_in, mask_in, new_agent, report_body, this_second, with_server }
+import server/scenarios { TestClient, power_loss, start, wait }
+import ./scene { log_in, mask_in, new_agent, next_second, report_body, this_second, with_server }
 
 with scenarios
 
@@ -106,9 +106,8 @@ fn ModelHost.report(edit self, machine: Machine, fleet: Numbers, counts: Map<Wir
 
   @last_second = second
   expect reply.json_at("counted") == "true" and mask_in(reply) == @mask()
+  expect reply.int_at("last_second") == second
 }
-
-fn next_second() { wait(Duration.from_ms(1100 - checkpoint().at % 1000)) }
 
 data ShownHold is Json { since: Moment, until: Moment, quiet_for_seconds: Int }
 data ShownRelease is Json { at: Moment, by: Text? }
@@ -184,6 +183,7 @@ test "the server follows a plain model" (first_numbers: Numbers, steps: Steps) {
           if this_second() - last < 60 {
             reply = host.agent.post("/reports", report_body(last, [("disk", 99), ("usb", 99)]))
             expect reply.json_at("counted") == "false" and mask_in(reply) == host.mask()
+            expect reply.int_at("last_second") == last
           }
         }
         :pause(seconds) => wait(Duration.from_seconds(seconds))

@@ -3,8 +3,8 @@ import tasks
 import server/scenarios { anonymous, move_clock, wait }
 import ./policy { first_policy }
 import ./scene {
-  log_in, mask_in, new_agent, report_body, seconds_to_release, storm, this_second, tick,
-  with_server,
+  log_in, mask_in, new_agent, next_second, report_body, seconds_to_release, storm, this_second,
+  tick, with_server,
 }
 
 with scenarios
@@ -215,5 +215,28 @@ test "an agent whose clock is set back is told which second to go on from" {
     caught = agent.post("/reports", report_body(now + 46, [("nic", 900_000)]))
     expect caught.json_at("counted") == "true" and mask_in(caught) == "nic"
     expect caught.int_at("last_second") == now + 46
+  })
+}
+
+type Skew = Int where -60 <= it <= 60
+
+// The agent does as README.md advises. Before each report its clock may jump, and it may restart
+// and forget what it has sent. A new line storms in every second.
+test "an agent loses at most one report to its clock" (ticks: List<(Skew, Bool)>) {
+  with_server(() => {
+    agent = new_agent(log_in("lead"), "db1")
+    var previous = 0, last_counted = 0
+    for index, (skew, restarts) in ticks.first_items(12) {
+      next_second()
+      if restarts { previous = 0 }
+      (second, line) = (max(this_second() + skew, previous + 1), "line{index}")
+      reply = agent.post("/reports", report_body(second, [(line, storm)]))
+
+      is_masked = mask_in(reply).split(',').has(line)
+      expect is_masked or restarts
+      if is_masked { last_counted = second }
+      previous = reply.int_at("last_second")
+      expect previous == last_counted
+    }
   })
 }

@@ -78,9 +78,11 @@ pub fn report_body(second: Int, counts: [(Str, Int)]) -> Text {
   json.object().put("second", second).object("counts", fields).finish()
 }
 
+pub fn next_second() { wait(Duration.from_ms(1100 - checkpoint().at % 1000)) }
+
 // Waits for the next second, reports it, and returns the lines to mask, with commas between them.
 pub fn tick(agent: TestClient, counts: [(Str, Int)]) -> Text {
-  wait(Duration.from_ms(1100 - checkpoint().at % 1000))
+  next_second()
   mask_in(agent.post("/reports", report_body(this_second(), counts)))
 }
 
