@@ -7,10 +7,6 @@
   the one exception: it works at once, records who did it, and leaves the repeat count as it is.
 - **Is an offense ever forgiven?** The spec doesn't say so, and a line's repeat count never falls. A
   line that stormed often a year ago still gets the ceiling today.
-- **May a host go unguarded for a minute after its clock is set back?** A report is known by its second
-  alone. So if a clock that was 55 seconds fast is put right, the next 55 reports look like repeats,
-  and a storm in them isn't masked. That can last two minutes at most. Telling the two apart would
-  take a number in each report that only rises, which every agent would have to send.
 - **Should a line that's gone be forgotten?** The spec has no limit on a host's lines. Ours is 10,000,
   and lines are only forgotten with their host. So once a host has had that many, its new lines go
   unguarded until a lead replaces it. The agent and the log are told, but the board doesn't show it.
@@ -43,6 +39,8 @@
 - A second that wasn't reported refills the buckets, but isn't quiet. So the lines of a host whose
   agent has stopped stay quarantined.
 - A line that's released starts with a full bucket.
+- A report is known by its second alone, even if its host's clock was set back. Recovering from that is
+  the agent's job, as README.md describes.
 - If the service's clock is set back past a host's last report by over a minute, that host's next
   report is counted as if it were the first.
 - Tuning never changes a hold that has begun. The other numbers apply from the host's next report. A

@@ -31,7 +31,7 @@ In another shell, add a host, report a storm as its agent, and release the line:
 
     curl $desk/reports -H "Authorization: Bearer $key" \
       --json '{"second":'$(date +%s)',"counts":{"nvme0q1":900000,"eth0":1200}}'
-    # {"counted":true,"mask":["nvme0q1"],"ignored":[]}
+    # {"counted":true,"mask":["nvme0q1"],"ignored":[],"last_second":1799332800}
 
     curl $desk/board -H "$lead"
     curl -X POST $desk/hosts/db1/lines/nvme0q1/release -H "$lead"
@@ -43,7 +43,7 @@ Lists of people, hosts and lines take `?limit=`, and `?from=` with the last page
 
 | Who | Route | What it does |
 |-|-|-|
-| Agent | `POST /reports` | Takes `{second, counts}`, and answers `{counted, mask, ignored}` |
+| Agent | `POST /reports` | Takes `{second, counts}`, and answers `{counted, mask, ignored, last_second}` |
 | Engineer | `GET /board` | Lists the quarantined lines |
 | | `GET /board/events` | Sends the server-sent event `changed` when a line joins or leaves the board |
 | | `GET /hosts`, `GET /hosts/:host/lines`, `GET /hosts/:host/lines/:line` | Shows hosts and their lines |
@@ -66,6 +66,16 @@ is the whole list, so unmask any line that isn't in it. A host can have 10,000 l
 up to 128 printable ASCII characters, without slashes. A new line that doesn't fit those limits isn't
 guarded: it's listed in `ignored`, and the rest of the report still counts. But a report is refused
 whole if it's over 2 MB, names a line twice, or has a count that isn't a whole number from 0 to 2^63 - 1.
+
+**If a host's clock is set back,** its reports look like repeats, since a report is known by its second
+alone. They aren't counted, and no new storm is masked, until the clock has caught up, which can take
+two minutes. Each answer's `last_second` is the second of the host's last counted report. So if you
+write an agent:
+- Never let `second` go back. If the clock does, go on adding one for each second that passes.
+- When a report that's sent for the first time isn't counted, number the next ones on from
+  `last_second`.
+- A second that's over a minute from the service's clock still gets 400 `clock_skew`. It isn't
+  remembered, so don't number on from it: go by the clock again.
 
 **A policy** has these six numbers, each from 1 to a billion. A fleet starts with:
 
@@ -96,7 +106,8 @@ leaves none. A first offense gets the base hold. A second is quiet if it has few
   count, its own policy or else the fleet's, and the number of seconds that were missed. Other hosts'
   lines are left alone.
 - Otherwise nothing changes, even if that second was never counted. So a storm is missed if its report
-  is overtaken by a later one. NOTES.md says what happens when a clock is set back.
+  is overtaken by a later one. NOTES.md says what happens when the service's clock is set back.
+- `last_second` is the second of the host's last counted report.
 - A line is only ignored if it's new, and either its name can't be used or its host has 10,000 lines.
   Which names can be used is only tested.
 - `mask` has all of the host's quarantined lines, and no others.

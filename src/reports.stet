@@ -28,8 +28,9 @@ pub fn add_routes(edit router: http.Router<Text>) {
 data Report is Json { second: Second, counts: Map<Text, Count> }
 
 // `mask` is every line of the host's that's quarantined, so a lost answer does no lasting harm.
-// `ignored` is the report's new lines that couldn't be added.
-data Orders is Json { counted: Bool, mask: List<Text>, ignored: List<Text> }
+// `ignored` is the report's new lines that couldn't be added. `last_second` is that of the host's
+// last counted report, from which an agent whose clock was set back can go on.
+data Orders is Json { counted: Bool, mask: List<Text>, ignored: List<Text>, last_second: Second }
 
 fn receive(agent: SignedIn<Text>, request: Request, report: Report) -> Response {
   // A report's second tells a repeat. Storing an idempotency key every second would fill memory.
@@ -66,6 +67,11 @@ fn take_report(edit state: State, edit tx: Tx, host: Str, report: Report) -> Ord
     }
   } else {
     identical(state, before)
+  }
+
+  // **The agent is told where to go on from.**
+  claim if succeeds {
+    state.hosts.row(host)?.last_second == some(result.last_second)
   }
 
   // **A line is only ignored if it can't be added.** One that the host already has never is.
@@ -110,14 +116,17 @@ fn take_report(edit state: State, edit tx: Tx, host: Str, report: Report) -> Ord
   }
 
   var row = state.hosts.get(host) else panic("a host's keys are revoked when it's removed")
-  missed = seconds_missed(row.last_second, report.second, now)
-    else return Orders { counted: false, mask: held_lines(state, host), ignored: [] }
+  missed = seconds_missed(row.last_second, report.second, now) else {
+    last_second = row.last_second else panic("a host's first report is always counted")
+    return Orders { counted: false, mask: held_lines(state, host), ignored: [], last_second }
+  }
+
   row.last_second = report.second
   state.hosts.put(host, row)
 
   ignored = add_new_lines(edit state, host, report)
   step_lines(edit state, edit tx, host, report, missed)
-  Orders { counted: true, mask: held_lines(state, host), ignored }
+  Orders { counted: true, mask: held_lines(state, host), ignored, last_second: report.second }
 }
 
 spec fn line_count(state: State, host: Str) -> Int { state.lines.count_in(:under(host)) }
