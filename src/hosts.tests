@@ -1,6 +1,8 @@
 import tasks
-import server/scenarios { anonymous, kill, start }
-import ./scene { add_host, log_in, new_agent, report_body, storm, this_second, tick, with_server }
+import server/scenarios { anonymous, kill, start, wait }
+import ./scene {
+  add_host, log_in, new_agent, next_second, report_body, storm, this_second, tick, with_server,
+}
 
 with scenarios
 
@@ -49,5 +51,32 @@ test "a removed host's lines and keys go with it, even if it's reporting" {
     // A new host with the same name doesn't bring the old key back.
     expect add_host(lead, "db1").status() == 201
     expect agent.post("/reports", body).status() == 401
+  })
+}
+
+test "a host is shown with the latest report that ignored a line, even after a restart" {
+  with_server(() => {
+    lead = log_in("lead")
+    expect add_host(lead, "db5").json_at("last_ignored") == "null"
+    agent = new_agent(lead, "db4")
+    next_second()
+    now = this_second()
+    counts: List<(Str, Int)> = [("gpu/mmu", 900_000), ("eth0", 1), ("a/b", 1)]
+    _ = agent.post("/reports", report_body(now - 2, counts))
+    wait(5s)
+    _ = agent.post("/reports", report_body(now - 1, [("eth0", 1)]))
+    kill()
+    start([])
+
+    listed = lead.get("/hosts")
+    expect listed.int_at("hosts.0.last_ignored.count") == 2
+    expect listed.text_at("hosts.0.last_ignored.line") == "gpu/mmu"
+    expect json.decode<Moment>(listed.json_at("hosts.0.last_ignored.at")).seconds() == now
+    expect listed.json_at("hosts.1.last_ignored") == "null"
+
+    _ = agent.post("/reports", report_body(now, [("é".repeat(200), 1)]))
+    later = lead.get("/hosts")
+    expect later.int_at("hosts.0.last_ignored.count") == 1
+    expect later.text_at("hosts.0.last_ignored.line") == "é".repeat(128)
   })
 }
