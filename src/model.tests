@@ -28,6 +28,7 @@ data Numbers is Json {
 type Step =
   | report(Machine, Raised?, Raised?)
   | calm(Machine, Few)
+  | misname(Machine, Few)
   | repeat(Machine)
   | pause(Few)
   | release(Machine, Wire)
@@ -42,6 +43,7 @@ type Steps = List<Step> where it.size <= 20
 // Times are whole seconds by the service's clock.
 data Held { since: Int, until: Int, quiet_counts: List<Int> = [] }
 data Freed { at: Int, by: Text? }
+data Skipped { at: Int, count: Int, line: Text }
 
 data ModelLine {
   level: Int,
@@ -51,7 +53,12 @@ data ModelLine {
   own: Numbers? = none,
 }
 
-data ModelHost { agent: TestClient, last_second: Int? = none, lines: Map<Wire, ModelLine> = Map() }
+data ModelHost {
+  agent: TestClient,
+  last_second: Int? = none,
+  skipped: Skipped? = none,
+  lines: Map<Wire, ModelLine> = Map(),
+}
 
 fn ModelLine.count_second(edit self, numbers: Numbers, count: Int, missed: Int, second: Int) {
   @level = min(@level, numbers.capacity)
@@ -89,10 +96,23 @@ fn ModelHost.mask(self) -> Text {
   Wire.all.filter(wire => @lines.get(wire)?.held is not none).map(wire => wire.name).join(",")
 }
 
-fn ModelHost.report(edit self, machine: Machine, fleet: Numbers, counts: Map<Wire, Int>) {
+// The report also names each of `unusable`.
+fn ModelHost.report(
+  edit self,
+  machine: Machine,
+  fleet: Numbers,
+  counts: Map<Wire, Int>,
+  unusable: List<Text> = [],
+) {
   next_second()
   second = this_second() - machine.lag
-  reply = @agent.post("/reports", report_body(second, counts.map((wire, n) => (wire.name, n))))
+  named = counts.map((wire, n) => (wire.name[..], n)) + unusable.map(name => (name[..], 99))
+  reply = @agent.post("/reports", report_body(second, named))
+
+  expect reply.json_at("ignored") == json.encode(unusable)
+  if unusable.first() is some(line) {
+    @skipped = Skipped { at: this_second(), count: unusable.size, line }
+  }
 
   for wire, _ in counts {
     _ = @lines.get_or_insert(wire, ModelLine { level: fleet.capacity })
@@ -123,6 +143,16 @@ data Shown is Json {
   own_policy: Numbers?,
 }
 
+data ShownIgnored is Json { at: Moment, count: Int, line: Text }
+
+fn skipped_at(person: TestClient) -> List<Skipped?> {
+  listed = person.get("/hosts")
+  Machine.all.map(machine => {
+    shown = json.decode_strict<ShownIgnored?>(listed.json_at("hosts.{Int(machine)}.last_ignored"))
+    shown.map(last => Skipped { at: last.at.seconds(), count: last.count, line: last.line })
+  })
+}
+
 fn shown_at(person: TestClient, path: Str) -> List<Shown> {
   json.decode_strict<List<Shown>>(person.get(path).json_at("lines"))
 }
@@ -151,6 +181,7 @@ fn expect_agreement(person: TestClient, hosts: [ModelHost], fleet: Numbers) {
   }
 
   expect shown_at(person, "/board") == board
+  expect skipped_at(person) == hosts.map(host => host.skipped)
 }
 
 fn path_of(machine: Machine, wire: Wire) -> Text { "/hosts/{machine.name}/lines/{wire.name}" }
@@ -178,10 +209,15 @@ test "the server follows a plain model" (first_numbers: Numbers, steps: Steps) {
         :calm(machine, seconds) => for _ in 0..seconds {
           hosts[Int(machine)].report(machine, fleet, Map())
         }
+        :misname(machine, count) => {
+          unusable = List.filled_by(count, i => "gpu/{count - i}")
+          hosts[Int(machine)].report(machine, fleet, Map(), unusable)
+        }
         :repeat(machine) => if hosts[Int(machine)].last_second is some(last) {
           host = hosts[Int(machine)]
           if this_second() - last < 60 {
-            reply = host.agent.post("/reports", report_body(last, [("disk", 99), ("usb", 99)]))
+            body = report_body(last, [("disk", 99), ("usb", 99), ("a/b", 99)])
+            reply = host.agent.post("/reports", body)
             expect reply.json_at("counted") == "false" and mask_in(reply) == host.mask()
             expect reply.int_at("last_second") == last
           }
