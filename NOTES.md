@@ -9,7 +9,7 @@
   line that stormed often a year ago still gets the ceiling today.
 - **Should a line that's gone be forgotten?** The spec has no limit on a host's lines. Ours is 10,000,
   and lines are only forgotten with their host. So once a host has had that many, its new lines go
-  unguarded until a lead replaces it. The agent and the log are told, but the board doesn't show it.
+  unguarded until a lead replaces it.
 
 ## Rules that must always hold
 1. A bucket's level never goes below zero or above its capacity.

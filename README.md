@@ -67,6 +67,11 @@ up to 128 printable ASCII characters, without slashes. A new line that doesn't f
 guarded: it's listed in `ignored`, and the rest of the report still counts. But a report is refused
 whole if it's over 2 MB, names a line twice, or has a count that isn't a whole number from 0 to 2^63 - 1.
 
+**A host** is shown with `last_ignored`, which is null until one of its reports ignores a line. Then
+it's `{at, count, line}` for the latest such report: when it arrived by the service's clock, how many
+lines it ignored, and the first of their names, cut to 128 characters. Later reports that ignore
+nothing leave it there, so look at `at` to see whether the trouble is over.
+
 **If a host's clock is set back,** its reports look like repeats, since a report is known by its second
 alone. They aren't counted, and no new storm is masked, until the clock has caught up, which can take
 two minutes. Each answer's `last_second` is the second of the host's last counted report. So if you
@@ -110,6 +115,8 @@ leaves none. A first offense gets the base hold. A second is quiet if it has few
 - `last_second` is the second of the host's last counted report.
 - A line is only ignored if it's new, and either its name can't be used or its host has 10,000 lines.
   Which names can be used is only tested.
+- If it ignores a line, its host's `last_ignored` records that, and otherwise stays as it was. Showing
+  it to engineers is only tested.
 - `mask` has all of the host's quarantined lines, and no others.
 
 These proofs begin once the report has been read and its key's host found, and end before the answer

@@ -6,7 +6,7 @@ import server/http { Created, Reply, Request, Response, SignedIn, Staff }
 import server/verbs { Verbs }
 import ./names { HostName }
 import ./paging { Wanted }
-import ./state { database, Host }
+import ./state { database, Host, Ignored }
 
 pub fn add_routes(edit router: http.Router<Text>) {
   router.read("GET /hosts", list)
@@ -17,14 +17,14 @@ pub fn add_routes(edit router: http.Router<Text>) {
 data NewHost is Json { name: HostName }
 
 // An old `last_report` shows that the host's agent has stopped, or that its clock is wrong.
-data HostView { name: Text, added_at: Moment, last_report: Moment? }
+data HostView { name: Text, added_at: Moment, last_report: Moment?, last_ignored: Ignored? }
 HostView is Json { writes_null = true }
 
 data Hosts is Json { hosts: List<HostView>, next: Text? }
 
 fn view(name: Str, host: Host) -> HostView {
   last_report = host.last_second.map(second => Moment.from_seconds(second))
-  HostView { name, added_at: host.added_at, last_report }
+  HostView { name, added_at: host.added_at, last_report, last_ignored: host.last_ignored }
 }
 
 fn list(_: SignedIn<Text>, request: Request, wanted: Wanted) -> Hosts {

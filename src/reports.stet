@@ -11,7 +11,7 @@ import ./line { Line }
 import ./names { is_line_name }
 import ./policy { Policy }
 import ./quiet { Sample, Second }
-import ./state { database, LineKey, State }
+import ./state { database, Ignored, LineKey, State }
 
 // How far a report's second may be from the service's clock. One from far in the future would make
 // all the true ones after it look like repeats.
@@ -82,6 +82,18 @@ fn take_report(edit state: State, edit tx: Tx, host: Str, report: Report) -> Ord
     }
   }
 
+  // **No line is ignored unseen.** Its host records that, until another report ignores one.
+  claim if succeeds {
+    if result.ignored.first() is some(first) {
+      state.hosts.row(host)?.last_ignored is some(last)
+        and last.at == time
+        and last.count == result.ignored.size
+        and last.line == first.first_chars(128)
+    } else {
+      state.hosts.row(host)?.last_ignored == before.hosts.row(host)?.last_ignored
+    }
+  }
+
   // A name that can't be used is never added.
   claim every name: Text {
     is_line_name(name)
@@ -121,10 +133,13 @@ fn take_report(edit state: State, edit tx: Tx, host: Str, report: Report) -> Ord
     return Orders { counted: false, mask: held_lines(state, host), ignored: [], last_second }
   }
 
-  row.last_second = report.second
-  state.hosts.put(host, row)
-
   ignored = add_new_lines(edit state, host, report)
+  row.last_second = report.second
+  if ignored.first() is some(first) {
+    row.last_ignored = Ignored { at: tx.now, count: ignored.size, line: first.first_chars(128) }
+  }
+
+  state.hosts.put(host, row)
   step_lines(edit state, edit tx, host, report, missed)
   Orders { counted: true, mask: held_lines(state, host), ignored, last_second: report.second }
 }

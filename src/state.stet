@@ -1,4 +1,5 @@
 // The stored data, and the rules that every change to it has to pass.
+import json { Json }
 import server/api_keys
 import server/saved_state { Tx }
 import server/store
@@ -9,7 +10,11 @@ import ./quiet { QuietRun, Second }
 // The role of a lead. An engineer's is 0.
 pub const lead_role = 1
 
-pub data Host { added_at: Moment, last_second: Second? = none }
+// A report that ignored some lines: when it arrived, how many there were, and the first one's name.
+pub data Ignored { at: Moment, count: Size, line: Text }
+pub Ignored is Json
+
+pub data Host { added_at: Moment, last_second: Second? = none, last_ignored: Ignored? = none }
 
 // A host's name and a line's.
 pub type LineKey = (Text, Text)
