@@ -1,0 +1,110 @@
+// A host with 10,000 lines, where a new line can only take the place of a spare one.
+import json
+import server/scenarios { Reply, TestClient }
+import ./policy { first_policy }
+import ./scene { log_in, mask_in, new_agent, next_second, report_body, this_second, with_server }
+
+with scenarios
+
+const loud = 900_000
+
+fn name_of(index: Int) -> Text { "v{index.zero_pad(4)}" }
+
+fn ten_thousand(count: Int = 1) -> List<(Text, Int)> {
+  List.filled_by(10_000, index => (name_of(index), count))
+}
+
+fn send(agent: TestClient, second: Int, counts: List<(Text, Int)>) -> Reply {
+  agent.post("/reports", report_body(second, counts.map(((name, count)) => (name[..], count))))
+}
+
+fn tune(person: TestClient, host: Str, line: Str) -> Int {
+  person.put("/hosts/{host}/lines/{line}/policy", json.encode(first_policy)).status()
+}
+
+fn status_of(person: TestClient, host: Str, line: Str) -> Int {
+  person.get("/hosts/{host}/lines/{line}").status()
+}
+
+data Listed is json.Json { line: Text }
+data Page is json.Json { lines: List<Listed>, next: Text? }
+
+fn lines_of(person: TestClient, host: Str) -> List<Text> {
+  var names = List<Text>(), from = ""
+  loop {
+    page = json.decode<Page>(person.get("/hosts/{host}/lines?limit=1000&from={from}").body)
+    names.append(page.lines.map(listed => listed.line))
+    from = page.next else return names
+  }
+}
+
+fn answer(counted: Bool, mask: List<Text>, ignored: List<Text>, last_second: Int) -> Text {
+  json.object()
+    .put("counted", counted)
+    .put("mask", mask)
+    .put("ignored", ignored)
+    .put("last_second", last_second)
+    .finish()
+}
+
+test "a new line takes the first spare line's place, from a report that counts or by tuning" {
+  set_time_limit(120s)
+  with_server(() => {
+    lead = log_in("lead")
+    agent = new_agent(lead, "db1")
+    now = this_second()
+    _ = send(agent, now - 30, ten_thousand())
+    expect send(agent, now - 29, [("new", loud)]).body == answer(true, ["new"], [], now - 29)
+    expect status_of(lead, "db1", "v0000") == 404 and status_of(lead, "db1", "v0001") == 200
+    expect lines_of(lead, "db1").size == 10_000
+    expect lead.get("/hosts").json_at("hosts.0.last_ignored") == "null"
+
+    expect send(agent, now - 29, [("other", loud)]).body == answer(false, ["new"], [], now - 29)
+    expect status_of(lead, "db1", "v0001") == 200 and status_of(lead, "db1", "other") == 404
+
+    expect tune(lead, "db1", "gpu0") == 200
+    expect status_of(lead, "db1", "v0001") == 404 and status_of(lead, "db1", "v0002") == 200
+
+    _ = send(new_agent(lead, "db10"), now - 30, ten_thousand(loud))
+    expect tune(lead, "db10", "gpu0") == 409
+  })
+}
+
+test "a line isn't spare if it's held, has offended, has spent tokens, is tuned or is named" {
+  set_time_limit(120s)
+  with_server(() => {
+    lead = log_in("lead")
+    agent = new_agent(lead, "db2")
+    now = this_second()
+    var counts = ten_thousand()
+    for index, count in [loud, loud, 200_000] { counts[index].1 = count }
+    _ = send(agent, now - 30, counts)
+    expect lead.post("/hosts/db2/lines/v0001/release", "").status() == 200
+    expect tune(lead, "db2", "v0003") == 200
+
+    reply = send(agent, now - 29, [("v0004", 0), ("a", 1), ("b", 1)])
+    expect reply.body == answer(true, ["v0000"], [], now - 29)
+    kept = counts.map(((name, _)) => name).filter(name => name != "v0005" and name != "v0006")
+    expect lines_of(lead, "db2") == ["a", "b"] + kept
+    expect lead.get("/hosts/db2/lines/v0001").int_at("offenses") == 1
+    expect lead.get("/hosts/db2/lines/v0002").int_at("level") == 150_000
+  })
+}
+
+test "new lines are added in the report's order, until no line is spare" {
+  set_time_limit(120s)
+  with_server(() => {
+    lead = log_in("lead")
+    agent = new_agent(lead, "db3")
+    now = this_second()
+    _ = send(agent, now - 30, ten_thousand())
+
+    others = ten_thousand().filter(((name, _)) => name != "v0007")
+    reply = send(agent, now - 29, [("x", loud), ("y", loud)] + others)
+    expect reply.body == answer(true, ["x"], ["y"], now - 29)
+    expect status_of(lead, "db3", "v0007") == 404
+    listed = lead.get("/hosts")
+    expect listed.int_at("hosts.0.last_ignored.count") == 1
+    expect listed.text_at("hosts.0.last_ignored.line") == "y"
+  })
+}
