@@ -82,6 +82,13 @@ fn take_report(edit state: State, edit tx: Tx, host: Str, report: Report) -> Ord
     }
   }
 
+  // **A line with a usable name is never ignored while another could make room for it.**
+  claim if succeeds and result.ignored.any(name => is_line_name(name)) {
+    every name: Text {
+      if was_spare(before, (host, name), report) { state.lines.row((host, name)) is none }
+    }
+  }
+
   // **No line is ignored unseen.** Its host records that, until another report ignores one.
   claim if succeeds {
     if result.ignored.first() is some(first) {
@@ -145,6 +152,17 @@ fn take_report(edit state: State, edit tx: Tx, host: Str, report: Report) -> Ord
 }
 
 spec fn line_count(state: State, host: Str) -> Int { state.lines.count_in(:under(host)) }
+
+// Whether the line had never been quarantined, had no policy of its own and was shown with a full
+// bucket, and the report doesn't name it.
+spec fn was_spare(state: State, key: LineKey, report: Report) -> Bool {
+  state.lines.row(key) is some(line)
+    and line.hold is none
+    and line.offenses == 0
+    and line.own_policy is none
+    and min(line.bucket.level, state.policy.capacity) == state.policy.capacity
+    and not report.counts.has(key.1)
+}
 
 // The line that a report finds: the stored one, or a new one if this report is the first to name
 // it.
