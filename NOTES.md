@@ -7,9 +7,6 @@
   the one exception: it works at once, records who did it, and leaves the repeat count as it is.
 - **Is an offense ever forgiven?** The spec doesn't say so, and a line's repeat count never falls. A
   line that stormed often a year ago still gets the ceiling today.
-- **Should a line that's gone be forgotten?** The spec has no limit on a host's lines. Ours is 10,000,
-  and lines are only forgotten with their host. So once a host has had that many, its new lines go
-  unguarded until a lead replaces it.
 
 ## Rules that must always hold
 1. A bucket's level never goes below zero or above its capacity.
@@ -23,6 +20,10 @@
 6. An agent's key reports for its own host and does nothing else, and a revoked key does nothing.
 7. An agent is told to mask all of its host's quarantined lines, and no others.
 8. Only people whom a lead let in can see the board, release a line or tune the rates.
+9. Forgetting a spare line never loses a hold, an offense, an engineer's tuning or tokens that the line
+   has spent.
+10. A new line with a usable name is guarded whenever its host has room or a spare line, and no host has
+    more than 10,000 lines.
 
 ## Other rules
 - A lead can remove anyone but themselves. That withdraws the person's invitations that haven't been
@@ -47,8 +48,13 @@
   smaller capacity spills tokens, a larger one has to fill, and a quiet period starts again if any
   second since the line went quiet is no longer under the threshold. A higher threshold doesn't make
   earlier seconds quiet.
-- A line that hasn't been reported yet can be tuned, which adds it. That gets 409 if the host is full.
+- A line that hasn't been reported yet can be tuned, which adds it.
 - A line's name has to work in a path. So it can't have a backslash, or be `.` or `..`, and nor can a
   part of it that semicolons set apart.
-- New lines are added in the order that a report names them, while there's room.
+- New lines are added in the order that a report names them, while there's room or a spare line.
+- Nothing is forgotten while the host has room, for a name that can't be used, by a report that isn't
+  counted, or by a request that's refused.
+- Whether a bucket is full goes by what's shown when the request arrives, before a report refills it.
+  So after the fleet's capacity is raised, a line isn't spare until it has filled to the new one. After
+  it's lowered, a line is spare if it still has that many tokens.
 - Removing a host revokes its keys and forgets its lines, including any that are quarantined.

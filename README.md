@@ -62,10 +62,17 @@ Lists of people, hosts and lines take `?limit=`, and `?from=` with the last page
 minute of the service's clock. Send one every second, in order, even if `counts` is empty: a line
 that's left out raised nothing, and lines are only released by a report or by hand. It's safe to send
 one again, since a second that isn't newer than the last is answered with `"counted":false`. `mask`
-is the whole list, so unmask any line that isn't in it. A host can have 10,000 lines, whose names are
-up to 128 printable ASCII characters, without slashes. A new line that doesn't fit those limits isn't
-guarded: it's listed in `ignored`, and the rest of the report still counts. But a report is refused
-whole if it's over 2 MB, names a line twice, or has a count that isn't a whole number from 0 to 2^63 - 1.
+is the whole list, so unmask any line that isn't in it. A line's name is up to 128 printable ASCII
+characters, without slashes. A new line isn't guarded if its name doesn't fit, or its host has neither
+room nor a spare line: it's listed in `ignored`, and the rest of the report still counts. But a report
+is refused whole if it's over 2 MB, names a line twice, or has a count that isn't a whole number from 0
+to 2^63 - 1.
+
+**A full host** has 10,000 lines. Each new line then takes the place of a spare one, the first by the
+byte order of their names, which is forgotten, and is new if it's reported again. A line is spare if,
+when the request arrives, it has never been quarantined, has no policy of its own and is shown with a
+full bucket. One that the report names is never spare, even with a count of 0. Tuning a new line makes
+room in the same way, and gets 409 if no line is spare.
 
 **A host** is shown with `last_ignored`, which is null until one of its reports ignores a line. Then
 it's `{at, count, line}` for the latest such report: when it arrived by the service's clock, how many
@@ -108,13 +115,15 @@ leaves none. A first offense gets the base hold. A second is quiet if it has few
 **Proved of each report:**
 - It's refused for its clock exactly when that's over a minute off.
 - If its second is later than the host's last, each of the host's lines takes one step, with its own
-  count, its own policy or else the fleet's, and the number of seconds that were missed. Other hosts'
-  lines are left alone.
+  count, its own policy or else the fleet's, and the number of seconds that were missed. The only
+  exception is a spare line that's forgotten, and then the host is left full. Other hosts' lines are
+  left alone.
 - Otherwise nothing changes, even if that second was never counted. So a storm is missed if its report
   is overtaken by a later one. NOTES.md says what happens when the service's clock is set back.
 - `last_second` is the second of the host's last counted report.
-- A line is only ignored if it's new, and either its name can't be used or its host has 10,000 lines.
-  Which names can be used is only tested.
+- A line is only ignored if it's new, and either its name can't be used or its host is left with
+  10,000 lines and none of those that were spare. Which names can be used is only tested, and so is the
+  order in which new lines are added and spare ones forgotten.
 - If it ignores a line, its host's `last_ignored` records that, and otherwise stays as it was. Showing
   it to engineers is only tested.
 - `mask` has all of the host's quarantined lines, and no others.
@@ -122,6 +131,9 @@ leaves none. A first offense gets the base hold. A second is quiet if it has few
 These proofs begin once the report has been read and its key's host found, and end before the answer
 is written as JSON. Those three jobs are only tested. The store can still refuse a report, as when its
 disk is full.
+
+**Proved of tuning a line,** once its host has been found: it's only refused if the line is new, the host
+is full and no line is spare. No other line changes, unless it's spare and the host is left full.
 
 **Proved of every route,** and also checked at every change:
 - A hold's start and end never move. A line leaves quarantine early only by the removal of its host,
@@ -132,7 +144,8 @@ disk is full.
 - A hold begins only with a report that leaves the bucket empty, and has the length given above. The
   repeat count rises by one then, and otherwise stays as it is until the host is removed.
 - A released line starts with a full bucket, of its own capacity.
-- A host has at most 10,000 lines.
+- A host has at most 10,000 lines. Until the host is removed, a line is only forgotten if it has no
+  hold, no offense, no policy of its own and a full bucket.
 
 The proofs about reports and routes take the store's library on trust.
 
@@ -143,4 +156,4 @@ policies, and only leads add or remove hosts.
 release by hand are accepted, which lines the board lists and its other fields, the live events, and
 that holds survive crashes and disk faults. So is that neither a stranger nor another host's agent can
 tell from a reply that a line is held, or that someone was invited. src/model.tests compares the whole
-server with a plain model.
+server with a plain model, and src/spare_model.tests does that for a host that's nearly full.

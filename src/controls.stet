@@ -6,7 +6,7 @@ import ./board
 import ./line { Line }
 import ./names { LineName }
 import ./policy { Policy }
-import ./state { database }
+import ./state { database, LineKey, State }
 
 pub fn add_routes(edit router: http.Router<Text>) {
   router.write("POST /hosts/:host/lines/:line/release", release)
@@ -52,15 +52,40 @@ fn tune_line(
 ) -> Response {
   database.write(request, caller, (state, _) => {
     _ = error.found(state.hosts.get(host))
-    if not state.lines.has((host, line)) and state.is_full(host) {
-      fail error.conflict("A host can have at most 10,000 lines.")
-    }
-
-    var tuned = state.lines.get((host, line)) else Line.new(policy)
-    tuned.own_policy = policy
-    state.lines.put((host, line), tuned)
+    tuned = set_own_policy(edit state, host, line, policy)
     http.json_of(200, board.view((host, line), tuned, state.policy))
   })
+}
+
+fn set_own_policy(edit state: State, host: Str, line: Str, policy: Policy) -> Line {
+  spec before = old state
+  claim if succeeds { state.lines.row((host, line))?.own_policy == some(policy) }
+
+  // **Only a new line is refused,** when its host is full and has no spare line.
+  claim if fails {
+    before.lines.row((host, line)) is none
+      and state.line_count(host) >= 10_000
+      and every name: Text { not state.can_spare((host, name), Map()) }
+  }
+
+  // **Other lines are left alone,** unless they're spare and the host is full.
+  claim every key: LineKey {
+    key == (host, line)
+      or state.lines.row(key) == before.lines.row(key)
+      or (key.0 == host
+        and state.lines.row(key) is none
+        and before.can_spare(key, Map())
+        and state.line_count(host) >= 10_000)
+  }
+
+  if not state.lines.has((host, line)) and state.make_room(host, 1) < 1 {
+    fail error.conflict("A host can have at most 10,000 lines.")
+  }
+
+  var tuned = state.lines.get((host, line)) else Line.new(policy)
+  tuned.own_policy = policy
+  state.lines.put((host, line), tuned)
+  tuned
 }
 
 fn untune_line(caller: SignedIn<Text>, request: Request, host: Str, line: Str) -> Response {

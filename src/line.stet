@@ -39,6 +39,15 @@ pub fn Line.policy(self, fleet_policy: Policy) -> Policy { @own_policy else flee
 
 pub fn Line.is_held(self) -> Bool { @hold is not none }
 
+// Whether forgetting the line would lose nothing. A stored bucket can be larger than the fleet's
+// until its host's next report, and is shown as full if it has that much in it.
+pub fn Line.is_spare(self, fleet_policy: Policy) -> Bool {
+  not @is_held()
+    and @offenses == 0
+    and @own_policy is none
+    and @bucket.level >= fleet_policy.capacity
+}
+
 // The line after one more second of its host's. `missed` is the number of seconds just before that
 // one which weren't reported.
 pub fn Line.after_report(self, policy: Policy, sample: Sample, missed: Size, now: Moment) -> Line {
@@ -77,6 +86,13 @@ pub fn Line.after_report(self, policy: Policy, sample: Sample, missed: Size, now
     } else {
       hold.quiet is none
     }
+  }
+
+  // It only releases a line by completing a quiet run that reaches the end of the hold.
+  claim if @hold is some(was) and result.hold is none {
+    Moment.from_seconds(sample.second) >= was.until
+      and quiet.run_after(was.quiet, sample, policy.quiet_threshold) is some(run)
+      and run.seconds() >= policy.quiet_seconds
   }
 
   // A report never undoes an engineer's tuning.

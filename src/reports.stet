@@ -54,15 +54,15 @@ fn take_report(edit state: State, edit tx: Tx, host: Str, report: Report) -> Ord
   claim fails == ((report.second - time.seconds()).abs() > 60)
 
   // **A report counts once.** If its second is new, that's remembered, and each of its host's lines
-  // takes one step. Otherwise nothing changes.
+  // takes one step, unless it was spare and is forgotten. Otherwise nothing changes.
   claim if succeeds { result.counted == (gap is not none) }
   claim if succeeds and gap is some(missed) {
     state.hosts.row(host)?.last_second == some(report.second) and every name: Text {
-      if line_before(before, (host, name), report, result.ignored) is some(line) {
-        state.lines.row((host, name))
-          == some(stepped(line, name, before.policy, report, missed, time))
+      found = line_before(before, (host, name), report, result.ignored)
+      if state.lines.row((host, name)) is some(next) {
+        found is some(line) and next == stepped(line, name, before.policy, report, missed, time)
       } else {
-        state.lines.row((host, name)) is none
+        found is none or before.can_spare((host, name), report.counts)
       }
     }
   } else {
@@ -78,15 +78,20 @@ fn take_report(edit state: State, edit tx: Tx, host: Str, report: Report) -> Ord
   claim if succeeds {
     every name in result.ignored {
       before.lines.row((host, name)) is none
-        and (not is_line_name(name) or line_count(state, host) >= 10_000)
+        and (not is_line_name(name) or state.line_count(host) >= 10_000)
     }
   }
 
   // **A line with a usable name is never ignored while another could make room for it.**
   claim if succeeds and result.ignored.any(name => is_line_name(name)) {
     every name: Text {
-      if was_spare(before, (host, name), report) { state.lines.row((host, name)) is none }
+      if before.can_spare((host, name), report.counts) { state.lines.row((host, name)) is none }
     }
+  }
+
+  // **No line is forgotten needlessly.** The host is full without it.
+  claim state.line_count(host) >= 10_000 or every key: LineKey {
+    before.lines.row(key) is none or state.lines.row(key) is not none
   }
 
   // **No line is ignored unseen.** Its host records that, until another report ignores one.
@@ -109,7 +114,7 @@ fn take_report(edit state: State, edit tx: Tx, host: Str, report: Report) -> Ord
   }
 
   // No line is added past the quota, so the store never refuses a report for that.
-  claim line_count(state, host) <= 10_000 or every key: LineKey {
+  claim state.line_count(host) <= 10_000 or every key: LineKey {
     state.lines.row(key) is none or before.lines.row(key) is not none
   }
 
@@ -151,19 +156,6 @@ fn take_report(edit state: State, edit tx: Tx, host: Str, report: Report) -> Ord
   Orders { counted: true, mask: held_lines(state, host), ignored, last_second: report.second }
 }
 
-spec fn line_count(state: State, host: Str) -> Int { state.lines.count_in(:under(host)) }
-
-// Whether the line had never been quarantined, had no policy of its own and was shown with a full
-// bucket, and the report doesn't name it.
-spec fn was_spare(state: State, key: LineKey, report: Report) -> Bool {
-  state.lines.row(key) is some(line)
-    and line.hold is none
-    and line.offenses == 0
-    and line.own_policy is none
-    and min(line.bucket.level, state.policy.capacity) == state.policy.capacity
-    and not report.counts.has(key.1)
-}
-
 // The line that a report finds: the stored one, or a new one if this report is the first to name
 // it.
 spec fn line_before(state: State, key: LineKey, report: Report, ignored: [Text]) -> Line? {
@@ -184,63 +176,85 @@ spec fn stepped(
   line.after_report(line.own_policy else fleet_policy, sample, missed, now)
 }
 
-// Adds lines in the report's order while there's room, and returns those that it couldn't add.
+// Adds lines in the report's order while there's room or a spare line, and returns those that it
+// couldn't add.
 fn add_new_lines(edit state: State, host: Str, report: Report) -> List<Text> {
+  spec before = old state
+  claim every key: LineKey {
+    if key.0 == host {
+      state.lines.row(key) == line_before(before, key, report, result)
+        or (state.lines.row(key) is none
+          and before.can_spare(key, report.counts)
+          and state.line_count(host) >= 10_000)
+    } else {
+      state.lines.row(key) == before.lines.row(key)
+    }
+  }
+
+  claim every name in result {
+    before.lines.row((host, name)) is none
+      and (not is_line_name(name) or state.line_count(host) >= 10_000)
+  }
+
+  claim if result.any(name => is_line_name(name)) {
+    every name: Text {
+      if before.can_spare((host, name), report.counts) { state.lines.row((host, name)) is none }
+    }
+  }
+
+  claim every name, _ in report.counts {
+    is_line_name(name) or result.has(name) or before.lines.row((host, name)) is not none
+  }
+
+  claim state.line_count(host) <= 10_000 or every key: LineKey {
+    state.lines.row(key) is none or before.lines.row(key) is not none
+  }
+
+  unknown = unknown_lines(state, host, report)
+  usable = unknown.filter(name => is_line_name(name))
+  room = state.make_room(host, usable.size, report.counts)
+  insert_lines(edit state, host, usable.first_items(room))
+  unknown.filter(name => not state.lines.has((host, name)))
+}
+
+// The lines that the report names and the host doesn't have.
+fn unknown_lines(state: State, host: Str, report: Report) -> List<Text> {
+  claim every name: Text {
+    result.has(name) == (report.counts.has(name) and state.lines.row((host, name)) is none)
+  }
+
+  var unknown = List<Text>()
+  for name, _ in report.counts {
+    if not state.lines.has((host, name)) { unknown.push(name) }
+  }
+
+  unknown
+}
+
+fn insert_lines(edit state: State, host: Str, names: [Text]) {
+  claim state.line_count(host) == (old state).line_count(host) + names.size
   claim every key: LineKey {
     state.lines.row(key)
-      == if key.0 == host {
-        line_before(old state, key, report, result)
+      == if key.0 == host and names.has(key.1) {
+        some(Line.new(state.policy))
       } else {
         (old state).lines.row(key)
       }
   }
 
-  claim every name in result {
-    (old state).lines.row((host, name)) is none
-      and (not is_line_name(name) or line_count(state, host) >= 10_000)
-  }
-
-  claim every name, _ in report.counts {
-    is_line_name(name) or result.has(name) or (old state).lines.row((host, name)) is not none
-  }
-
-  claim line_count(state, host) <= 10_000 or identical(state.lines, (old state).lines)
-
-  var ignored = List<Text>()
-  for name, _ in report.counts {
+  for done, name in names {
+    invariant state.line_count(host) == (old state).line_count(host) + done
     invariant every key: LineKey {
       state.lines.row(key)
-        == if key.0 == host and not _rest.has(key.1) {
-          line_before(old state, key, report, ignored)
+        == if key.0 == host and names[..done].has(key.1) {
+          some(Line.new(state.policy))
         } else {
           (old state).lines.row(key)
         }
     }
 
-    invariant every other in ignored {
-      not _rest.has(other)
-        and (old state).lines.row((host, other)) is none
-        and (not is_line_name(other) or line_count(state, host) >= 10_000)
-    }
-
-    invariant every other, _ in report.counts {
-      _rest.has(other)
-        or is_line_name(other)
-        or ignored.has(other)
-        or (old state).lines.row((host, other)) is not none
-    }
-
-    invariant line_count(state, host) <= 10_000 or identical(state.lines, (old state).lines)
-
-    if state.lines.has((host, name)) { continue }
-    if is_line_name(name) and not state.is_full(host) {
-      state.lines.insert((host, name), Line.new(state.policy))
-    } else {
-      ignored.push(name)
-    }
+    state.lines.insert((host, name), Line.new(state.policy))
   }
-
-  ignored
 }
 
 fn step_lines(edit state: State, edit tx: Tx, host: Str, report: Report, missed: Size) {
@@ -252,7 +266,7 @@ fn step_lines(edit state: State, edit tx: Tx, host: Str, report: Report, missed:
     }
   }
 
-  claim line_count(state, host) == line_count(old state, host)
+  claim state.line_count(host) == (old state).line_count(host)
 
   // This walks a snapshot, so that each line moves one step from where it was.
   snapshot = copy state.lines
@@ -265,7 +279,7 @@ fn step_lines(edit state: State, edit tx: Tx, host: Str, report: Report, missed:
       }
     }
 
-    invariant line_count(state, host) == line_count(old state, host)
+    invariant state.line_count(host) == (old state).line_count(host)
 
     (key, line) = (entry.key(), entry.value())
     name = key.1

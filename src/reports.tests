@@ -153,13 +153,18 @@ test "a backlog doesn't end a hold early, whatever the host's clock says" {
   })
 }
 
+// A line that raises this many isn't quarantined, but its bucket takes three seconds to fill again,
+// and until then it can't make room for another.
+const busy = 200_000
+
 test "a line that can't be added doesn't leave the host's other lines unguarded" {
   set_time_limit(120s)
   with_server(() => {
     agent = new_agent(log_in("lead"), "db1")
     (extra, has_room) = each(("one too many", false), ("gpu/mmu", true))
     others = List.filled_by(if has_room { 0 } else { 9_998 }, i => "line {i}")
-    expect tick(agent, [("disk", storm), ("nic", 0)] + others.map(name => (name[..], 0))) == "disk"
+    expect tick(agent, [("disk", storm), ("nic", 0)] + others.map(name => (name[..], busy)))
+      == "disk"
 
     expect tick(agent, [(extra, 0), ("nic", storm)]) == "disk,nic"
   })
@@ -181,7 +186,7 @@ test "a host takes lines up to its 10,000th, from a report or by tuning" {
     lead = log_in("lead")
     agent = new_agent(lead, "db1")
     names = List.filled_by(9_998, i => "line {i}")
-    _ = tick(agent, names.map(name => (name[..], 0)))
+    _ = tick(agent, names.map(name => (name[..], busy)))
     policy = json.encode(first_policy)
     expect lead.put("/hosts/db1/lines/disk/policy", policy).status() == 200
 

@@ -3,6 +3,7 @@ import json { Json }
 import server/api_keys
 import server/saved_state { Tx }
 import server/store
+import ./bucket { Count }
 import ./line { Hold, Line, max_offenses }
 import ./policy { first_policy, Policy }
 import ./quiet { QuietRun, Second }
@@ -43,7 +44,56 @@ pub State is store.Tables
 // This rises whenever a line joins or leaves the board.
 pub fn State.board_version(self) -> Int { @versions.get("board") else 0 }
 
-pub fn State.is_full(self, host: Str) -> Bool { @lines.count_under(host) >= 10_000 }
+pub spec fn State.line_count(self, host: Str) -> Int { @lines.count_in(:under(host)) }
+
+// Whether the line has never been quarantined, has no policy of its own and is shown with a full
+// bucket, and isn't one that a report names.
+pub spec fn State.can_spare(self, key: LineKey, named: Map<Text, Count>) -> Bool {
+  @lines.row(key) is some(line)
+    and line.hold is none
+    and line.offenses == 0
+    and line.own_policy is none
+    and min(line.bucket.level, @policy.capacity) == @policy.capacity
+    and not named.has(key.1)
+}
+
+// Forgets the host's spare lines, in the order of their names, until it has room for `wanted` more
+// or none is left. It keeps those that are `named` by a report. Returns how many more now fit.
+pub fn State.make_room(edit self, host: Str, wanted: Size, named: Map<Text, Count> = Map()) -> Int {
+  claim result == 10_000 - @line_count(host)
+  claim every key: LineKey {
+    @lines.row(key) == (old self).lines.row(key)
+      or (key.0 == host and @lines.row(key) is none and (old self).can_spare(key, named))
+  }
+
+  // It forgets as many as are needed, and no more.
+  claim result >= wanted or every name: Text { not @can_spare((host, name), named) }
+  claim result <= wanted or identical(@lines, (old self).lines)
+
+  // Counting is slow in a change that edits many lines, so it's done once.
+  var room = 10_000 - @lines.count_under(host)
+  snapshot = copy @lines
+  for entry in snapshot.all().under(host) {
+    invariant room == 10_000 - @line_count(host)
+    invariant room <= wanted or identical(@lines, snapshot)
+    invariant every key: LineKey {
+      if key.0 == host and _rest.rows_left().get(key) is none and (old self).can_spare(key, named) {
+        @lines.row(key) is none
+      } else {
+        @lines.row(key) == snapshot.row(key)
+      }
+    }
+
+    if room >= wanted { break }
+    key = entry.key()
+    if entry.value().is_spare(@policy) and not named.has(key.1) {
+      @lines.remove(key)
+      room += 1
+    }
+  }
+
+  room
+}
 
 pub const database = saved_state.Database<State>.new()
 
@@ -119,8 +169,8 @@ pub State is saved_state.Stored {
     // A hold begins in a report that leaves the bucket empty, for as long as the repeat count says.
     // Nothing else moves that count, or forgets it while the host is there.
     holds_fit = lines.all_changes(before.lines, ((host, _), was, now) => {
-      line = now else return not hosts.has(host)
       repeats = was?.offenses else 0
+      line = now else return repeats == 0 or not hosts.has(host)
       hold = line.hold else return line.offenses == repeats
       if was?.hold is not none { return line.offenses == repeats }
       seconds = (line.own_policy else policy).hold_seconds(repeats)
@@ -134,6 +184,16 @@ pub State is saved_state.Stored {
 
     kept_holds_fit = tx.keeps_rule("a hold fits its offense", holds_fit)
     proved require kept_holds_fit
+
+    // The rules above keep a line's hold and its offenses. This keeps its tuning and spent tokens.
+    only_spares_go = lines.all_changes(before.lines, ((host, _), was, now) => {
+      line = was else return true
+      if now is not none or not hosts.has(host) { return true }
+      line.own_policy is none and line.bucket.level >= before.policy.capacity
+    })
+
+    kept_only_spares_go = tx.keeps_rule("only a spare line is forgotten", only_spares_go)
+    proved require kept_only_spares_go
 
     same_tuning = policy == before.policy
       and lines.all_changes(before.lines, (_, was, now) => was?.own_policy == now?.own_policy)
@@ -152,9 +212,14 @@ pub State is saved_state.Stored {
     tx.guard_rule("an agent changes only its own host", own_host)
 
     // Each route has to keep within this by itself. If it were left to refuse a report, the host's
-    // other lines would go uncounted too.
+    // other lines would go uncounted too. Counting is slow, so a host that has reported is counted
+    // once, and not for each new line.
+    reported_fit =
+      hosts.all_changes(before.hosts, (host, _, _) => lines.count_under(host) <= 10_000)
     within_quota = lines.all_changes(before.lines, ((host, _), was, _) => {
-      was is not none or lines.count_under(host) <= 10_000
+      was is not none
+        or (reported_fit and hosts.get(host) != before.hosts.get(host))
+        or lines.count_under(host) <= 10_000
     })
 
     kept_within_quota = tx.keeps_rule("a host has at most 10,000 lines", within_quota)

@@ -181,14 +181,35 @@ test "only a lead adds or removes a host" {
 }
 
 test "a host has at most 10,000 lines" {
-  added = each(9_999, 10_000)
+  (added, is_report) = (each(9_999, 10_000), each(false, true))
   broken = broken_by_ann(held_since(130), state => {
+    if is_report {
+      _ = state.hosts.update("db1", host => { host.last_second = 140 })
+    }
+
     for index in 0..added {
       state.lines.put(("db1", "line {index}"), Line.new(first_policy))
     }
   })
 
   expect broken == if added == 10_000 { some("a host has at most 10,000 lines") } else { none }
+}
+
+fn broken_by_forgetting(line: Line) -> Text? {
+  broken_by_ann(line, state => state.lines.remove(disk))
+}
+
+test "only a spare line is forgotten" {
+  rule = "only a spare line is forgotten"
+  spare = Line.new(first_policy)
+  expect broken_by_forgetting(spare) is none
+
+  var tuned = copy spare
+  tuned.own_policy = first_policy
+  expect broken_by_forgetting(tuned) == rule
+  expect broken_by_forgetting(reported(spare, [139], 50_001)) == rule
+  expect broken_by_forgetting(held_since(100)) == "a hold is only cut short by hand"
+  expect broken_by_forgetting(by_hand(held_since(100), "ann", now)) == "a hold fits its offense"
 }
 
 test "an agent changes only its own host" {
