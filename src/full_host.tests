@@ -1,8 +1,9 @@
 // A host with 10,000 lines, where a new line can only take the place of a spare one.
 import json
+import tasks
 import server/scenarios { Reply, TestClient }
 import ./policy { first_policy }
-import ./scene { log_in, mask_in, new_agent, next_second, report_body, this_second, with_server }
+import ./scene { log_in, mask_in, new_agent, report_body, this_second, with_server }
 
 with scenarios
 
@@ -106,5 +107,42 @@ test "new lines are added in the report's order, until no line is spare" {
     listed = lead.get("/hosts")
     expect listed.int_at("hosts.0.last_ignored.count") == 1
     expect listed.text_at("hosts.0.last_ignored.line") == "y"
+  })
+}
+
+test "nothing is forgotten for a name that can't be used, or by a request that's refused" {
+  set_time_limit(120s)
+  with_server(() => {
+    lead = log_in("lead")
+    agent = new_agent(lead, "db1")
+    now = this_second()
+    _ = send(agent, now - 30, ten_thousand())
+
+    expect send(agent, now - 29, [("a/b", loud)]).body == answer(true, [], ["a/b"], now - 29)
+    expect send(agent, now + 3600, [("new", loud)]).status() == 400
+    expect send(agent, now, [("new", loud), ("other", -1)]).status() == 400
+    expect lead.put("/hosts/db1/lines/new/policy", `{"rate":5}`).status() == 400
+    expect tune(lead, "db1", "a".repeat(129)) == 404
+    expect tune(agent, "db1", "new") == 401
+    expect lines_of(lead, "db1") == ten_thousand().map(((name, _)) => name)
+  })
+}
+
+test "when a report and an engineer want the last spare line's place, one of them gets it" {
+  set_time_limit(120s)
+  with_server(() => {
+    lead = log_in("lead")
+    agent = new_agent(lead, "db1")
+    now = this_second()
+    var counts = ten_thousand(200_000)
+    counts[7].1 = 0
+    _ = send(agent, now - 30, counts)
+
+    (reported, tuned) = simulate(only: [], () => {
+      tasks.all(() => send(agent, now - 29, [("nic", loud)]), () => tune(lead, "db1", "gpu0"))
+    })
+
+    expect (mask_in(reported), tuned) == ("nic", 409) or (mask_in(reported), tuned) == ("", 200)
+    expect status_of(lead, "db1", "v0007") == 404 and lines_of(lead, "db1").size == 10_000
   })
 }

@@ -1,5 +1,5 @@
 // Runs the built server with the largest report that it allows: 10,000 lines with the longest
-// names, all storming at once.
+// names, all storming at once, and each taking the place of a spare line.
 import exec
 import json { Json }
 import settings
@@ -47,6 +47,11 @@ fn storm(second: Int, lines: Size) -> Report {
   }
 }
 
+fn idle_lines(second: Int) -> Report {
+  names = List.filled_by(max_lines, i => "old{i.zero_pad(125)}")
+  Report { second, counts: Map.of(names, name => (name, 0)) }
+}
+
 fn board_size(person: web.Client) -> Int {
   var size = 0, from = ""
   loop {
@@ -67,7 +72,13 @@ fn main() {
   agent = web.Client { site: web.site(url), auth: web.bearer_from_secret(copy key, url) }
 
   now = Clock.now().seconds()
-  orders = agent.post_json<Orders>("/reports", json.encode(storm(now, max_lines + 1)))
+  idle = agent.post_json<Orders>("/reports", json.encode(idle_lines(now - 1)))
+  check(idle.counted and idle.ignored.is_empty(), "the host wasn't filled")
+
+  body = json.encode(storm(now, max_lines + 1))
+  sent_at = Clock.monotonic()
+  orders = agent.post_json<Orders>("/reports", body)
+  check(Clock.monotonic() - sent_at < 1s, "replacing every line took over a second")
   check(orders.ignored == [max_lines.zero_pad(128)], "a line past the quota wasn't ignored")
   check(orders.counted and orders.mask.size == max_lines, "a storming line wasn't masked")
 
