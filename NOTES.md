@@ -1,12 +1,7 @@
 # Notes
 
 ## Open questions
-- **May an engineer release a line early?** The spec has engineers release a line by hand, and also
-  says that a line is released only after its hold and its quiet period. The service frees such a
-  line by itself, so a release by hand that had to wait too would never do anything. It is therefore
-  the one exception: it works at once, records who did it, and leaves the repeat count as it is.
-- **Is an offense ever forgiven?** The spec doesn't say so, and a line's repeat count never falls. A
-  line that stormed often a year ago still gets the ceiling today.
+None.
 
 ## Rules that must always hold
 1. A bucket's level never goes below zero or above its capacity.
@@ -26,6 +21,9 @@
     more than 10,000 lines.
 
 ## Other rules
+- A release by hand works at once, records who did it, and keeps the repeat count.
+- Time alone never lowers a repeat count. A line that stormed often a year ago still gets the ceiling.
+- A report's size, a line that it names twice or a bad count gets it refused whole, as README.md says.
 - A lead can remove anyone but themselves. That withdraws the person's invitations that haven't been
   accepted, and leaves the engineers who have.
 - A removal, a logout or a new password ends the board's events too, even on a stream that's open.

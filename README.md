@@ -95,7 +95,7 @@ write an agent:
 
 Each second a bucket gains `rate` tokens and loses one for each interrupt, and it's drained when that
 leaves none. A first offense gets the base hold. A second is quiet if it has fewer interrupts than
-`quiet_threshold`. NOTES.md has the finer rules, and the open questions.
+`quiet_threshold`. NOTES.md has the finer rules.
 
 ## What's proved, and what's tested
 **Proved of one line,** for every count and policy:
