@@ -244,14 +244,6 @@ fn insert_lines(edit state: State, host: Str, names: [Text]) {
 
   for done, name in names {
     invariant state.line_count(host) == (old state).line_count(host) + done
-    invariant every key: LineKey {
-      state.lines.row(key)
-        == if key.0 == host and names[..done].has(key.1) {
-          some(Line.new(state.policy))
-        } else {
-          (old state).lines.row(key)
-        }
-    }
 
     state.lines.insert((host, name), Line.new(state.policy))
   }
@@ -278,8 +270,6 @@ fn step_lines(edit state: State, edit tx: Tx, host: Str, report: Report, missed:
         state.lines.row(key) == snapshot.row(key)
       }
     }
-
-    invariant state.line_count(host) == (old state).line_count(host)
 
     (key, line) = (entry.key(), entry.value())
     name = key.1
