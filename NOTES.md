@@ -1,7 +1,9 @@
 # Notes
 
 ## Open questions
-None.
+- **May an old report count twice after the service's own clock is set back?** If that leaves a host's
+  last second over a minute ahead, its next report is counted whatever its second, so that the host
+  isn't left unguarded. Should that one be a late copy of an earlier report, it counts again.
 
 ## Rules that must always hold
 1. A bucket's level never goes below zero or above its capacity.

@@ -95,7 +95,7 @@ write an agent:
 
 Each second a bucket gains `rate` tokens and loses one for each interrupt, and it's drained when that
 leaves none. A first offense gets the base hold. A second is quiet if it has fewer interrupts than
-`quiet_threshold`. NOTES.md has the finer rules.
+`quiet_threshold`. NOTES.md has the finer rules, and the open questions.
 
 ## What's proved, and what's tested
 **Proved of one line,** for every count and policy:
@@ -152,8 +152,9 @@ The proofs about reports and routes take the store's library on trust.
 **Checked at every change, but not proved:** an agent changes only its own host, only people tune
 policies, and only leads add or remove hosts.
 
-**Only tested:** who may use each route, invitations, password links, revoking keys, that tuning and a
-release by hand are accepted, which lines the board lists and its other fields, the live events, and
-that holds survive crashes and disk faults. So is that neither a stranger nor another host's agent can
-tell from a reply that a line is held, or that someone was invited. src/model.tests compares the whole
-server with a plain model, and src/spare_model.tests does that for a host that's nearly full.
+**Only tested:** who may use each route, invitations, password links, revoking keys, that the fleet's
+tuning and a release by hand are accepted, which lines the board lists and its other fields, the live
+events, and that holds survive crashes and disk faults. So is that neither a stranger nor another
+host's agent can tell from a reply that a line is held, or that someone was invited. src/model.tests
+compares the whole server with a plain model, and src/spare_model.tests does that for a host that's
+nearly full.
