@@ -1,26 +1,31 @@
 # Notes
 
 ## Open questions
-- **May an old report count twice after the service's own clock is set back?** If that leaves a host's
-  last second over a minute ahead, its next report is counted whatever its second, so that the host
-  isn't left unguarded. Should that one be a late copy of an earlier report, it counts again.
+None.
 
 ## Rules that must always hold
 1. A bucket's level never goes below zero or above its capacity.
-2. A line is quarantined when it drains its bucket, and never otherwise. A report that's sent twice
-   counts once, and a line that can't be added doesn't keep the others from being counted.
+2. A line is quarantined when it drains its bucket, unless it has a `watch` order, and never otherwise.
+   A report that's sent twice counts once, unless the service's clock is set back in between. A line
+   that can't be added doesn't keep the others from being counted.
 3. A line's hold is the base hold times two to the power of its repeat count, capped at the ceiling,
    however often it has offended.
 4. Unless an engineer releases it by hand, a line is released only when its hold has passed and it
    has stayed under its quiet threshold for the whole quiet period. Then it is released.
 5. A report for a line that's already quarantined never shortens its hold.
 6. An agent's key reports for its own host and does nothing else, and a revoked key does nothing.
-7. An agent is told to mask all of its host's quarantined lines, and no others.
-8. Only people whom a lead let in can see the board, release a line or tune the rates.
-9. Forgetting a spare line never loses a hold, an offense, an engineer's tuning or tokens that the line
-   has spent.
+7. An agent is told to mask all of its host's quarantined lines and those with a `mask` order, and no
+   others.
+8. Only people whom a lead let in can see the board or the orders, release a line or tune the rates.
+9. Forgetting a spare line never loses a hold, an offense, an order, an engineer's tuning or tokens that
+   the line has spent.
 10. A new line with a usable name is guarded whenever its host has room or a spare line, and no host has
     more than 10,000 lines.
+11. While an order stands, its agent is always told to mask a `mask` line, and never a `watch` line,
+    whatever is reported, tuned or released.
+12. Only an engineer gives an order. It stands until an engineer lifts or replaces it, its time has
+    passed, or its host is removed.
+13. A watched line's storm is on the board until its order is replaced or ends.
 
 ## Other rules
 - A release by hand works at once, records who did it, and keeps the repeat count.
@@ -43,7 +48,8 @@
 - A report is known by its second alone, even if its host's clock was set back. Recovering from that is
   the agent's job, as README.md describes.
 - If the service's clock is set back past a host's last report by over a minute, that host's next
-  report is counted as if it were the first.
+  report is counted as if it were the first. Guarding the host comes first, even if that report is a
+  late copy, which then counts twice.
 - Tuning never changes a hold that has begun. The other numbers apply from the host's next report. A
   smaller capacity spills tokens, a larger one has to fill, and a quiet period starts again if any
   second since the line went quiet is no longer under the threshold. A higher threshold doesn't make
@@ -57,4 +63,13 @@
 - Whether a bucket is full goes by what's shown when the request arrives, before a report refills it.
   So after the fleet's capacity is raised, a line isn't spare until it has filled to the new one. After
   it's lowered, a line is spare if it still has that many tokens.
-- Removing a host revokes its keys and forgets its lines, including any that are quarantined.
+- Removing a host revokes its keys and forgets its lines, including any that are quarantined or have
+  an order.
+- An order's `reason` is measured in Unicode code points, and is kept as it was sent. An order with no
+  end leaves `seconds` out: null gets 400, like any other value that isn't in range.
+- `storm_seconds` counts a report that drains the bucket under either kind of order, even if the line is
+  already quarantined, or that same report releases it and so refills the bucket.
+- An order whose time has passed is still shown and obeyed until its host's next counted report. That
+  report ends it, but can't forget the line as a spare one.
+- `changed` is also sent when a line with a `mask` order is quarantined or released, though it stays on
+  the board. It isn't sent for further storms of a line that's on the board.
