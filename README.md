@@ -89,13 +89,18 @@ write an agent:
 - A second that's over a minute from the service's clock still gets 400 `clock_skew`. It isn't
   remembered, so don't number on from it: go by the clock again.
 
+**If the service's clock is set back,** so that a host's last second is over a minute ahead of it, that
+host's next report is counted whatever its second, because guarding the host comes first. If it's a
+late copy of an earlier report, it counts twice. The host goes on from that second, so any late copies
+of the seconds after it count again too.
+
 **A policy** has these six numbers, each from 1 to a billion. A fleet starts with:
 
     {"rate":50000,"capacity":250000,"base_hold_seconds":30,"max_hold_seconds":3600,"quiet_threshold":1000,"quiet_seconds":10}
 
 Each second a bucket gains `rate` tokens and loses one for each interrupt, and it's drained when that
 leaves none. A first offense gets the base hold. A second is quiet if it has fewer interrupts than
-`quiet_threshold`. NOTES.md has the finer rules, and the open questions.
+`quiet_threshold`. NOTES.md has the finer rules.
 
 ## What's proved, and what's tested
 **Proved of one line,** for every count and policy:
@@ -119,7 +124,8 @@ leaves none. A first offense gets the base hold. A second is quiet if it has few
   exception is a spare line that's forgotten, and then the host is left full. Other hosts' lines are
   left alone.
 - Otherwise nothing changes, even if that second was never counted. So a storm is missed if its report
-  is overtaken by a later one. NOTES.md says what happens when the service's clock is set back.
+  is overtaken by a later one. The exception is the first report after the service's clock is set
+  back, as above.
 - `last_second` is the second of the host's last counted report.
 - A line is only ignored if it's new, and either its name can't be used or its host is left with
   10,000 lines and none of those that were spare. Which names can be used is only tested, and so is the

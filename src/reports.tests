@@ -94,6 +94,23 @@ test "a wrong clock doesn't leave a host unguarded once it's put right" {
   })
 }
 
+test "after the service's clock is set back, late copies count again, and then repeats don't" {
+  with_server(() => {
+    agent = new_agent(log_in("lead"), "db1")
+    now = this_second()
+    bodies = [now - 20, now - 19].map(second => report_body(second, []))
+    for body in bodies { _ = agent.post("/reports", body) }
+    _ = agent.post("/reports", report_body(now + 55, []))
+
+    move_clock(-65s)  // The store's clock stands still through a step of up to a minute.
+    for counted in ["true", "false"] {
+      for body in bodies {
+        expect agent.post("/reports", body).json_at("counted") == counted
+      }
+    }
+  })
+}
+
 test "a bad report is refused, and the largest count isn't" {
   with_server(() => {
     agent = new_agent(log_in("lead"), "db1")
