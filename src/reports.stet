@@ -30,22 +30,22 @@ data Report is Json { second: Second, counts: Map<Text, Count> }
 // `mask` is every line of the host's that's quarantined, so a lost answer does no lasting harm.
 // `ignored` is the report's new lines that couldn't be added. `last_second` is that of the host's
 // last counted report, from which an agent whose clock was set back can go on.
-data Orders is Json { counted: Bool, mask: List<Text>, ignored: List<Text>, last_second: Second }
+data Answer is Json { counted: Bool, mask: List<Text>, ignored: List<Text>, last_second: Second }
 
 fn receive(agent: SignedIn<Text>, request: Request, report: Report) -> Response {
   // A report's second tells a repeat. Storing an idempotency key every second would fill memory.
   database.write(request, rules.caller(agent).ignore_idempotency_key(), (state, tx) => {
     host = api_keys.team_of(tx.members, agent) else fail error.forbidden()
-    orders = take_report(edit state, edit tx, host, report)
-    if not orders.ignored.is_empty() {
-      tx.log_after_commit("couldn't add {orders.ignored.size} of the lines that {host} reported")
+    answer = take_report(edit state, edit tx, host, report)
+    if not answer.ignored.is_empty() {
+      tx.log_after_commit("couldn't add {answer.ignored.size} of the lines that {host} reported")
     }
 
-    http.json_of(200, orders)
+    http.json_of(200, answer)
   })
 }
 
-fn take_report(edit state: State, edit tx: Tx, host: Str, report: Report) -> Orders {
+fn take_report(edit state: State, edit tx: Tx, host: Str, report: Report) -> Answer {
   spec before = old state
   spec time = (old tx).now
   spec gap = seconds_missed(before.hosts.row(host)?.last_second, report.second, time.seconds())
@@ -142,7 +142,7 @@ fn take_report(edit state: State, edit tx: Tx, host: Str, report: Report) -> Ord
   var row = state.hosts.get(host) else panic("a host's keys are revoked when it's removed")
   missed = seconds_missed(row.last_second, report.second, now) else {
     last_second = row.last_second else panic("a host's first report is always counted")
-    return Orders { counted: false, mask: held_lines(state, host), ignored: [], last_second }
+    return Answer { counted: false, mask: held_lines(state, host), ignored: [], last_second }
   }
 
   ignored = add_new_lines(edit state, host, report)
@@ -153,7 +153,7 @@ fn take_report(edit state: State, edit tx: Tx, host: Str, report: Report) -> Ord
 
   state.hosts.put(host, row)
   step_lines(edit state, edit tx, host, report, missed)
-  Orders { counted: true, mask: held_lines(state, host), ignored, last_second: report.second }
+  Answer { counted: true, mask: held_lines(state, host), ignored, last_second: report.second }
 }
 
 // The line that a report finds: the stored one, or a new one if this report is the first to name

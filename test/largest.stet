@@ -9,7 +9,7 @@ data Login is Json { name: Text, password: Text }
 data Session is Json { token: Text }
 data NewKey is Json { key: Text }
 data Report is Json { second: Int, counts: Map<Text, Int> }
-data Orders is Json { counted: Bool, mask: List<Text>, ignored: List<Text> }
+data Answer is Json { counted: Bool, mask: List<Text>, ignored: List<Text> }
 data Row is Json { line: Text }
 data Board is Json { lines: List<Row>, next: Text? }
 
@@ -72,23 +72,23 @@ fn main() {
   agent = web.Client { site: web.site(url), auth: web.bearer_from_secret(copy key, url) }
 
   now = Clock.now().seconds()
-  idle = agent.post_json<Orders>("/reports", json.encode(idle_lines(now - 1)))
+  idle = agent.post_json<Answer>("/reports", json.encode(idle_lines(now - 1)))
   check(idle.counted and idle.ignored.is_empty(), "the host wasn't filled")
 
   body = json.encode(storm(now, max_lines + 1))
   sent_at = Clock.monotonic()
-  orders = agent.post_json<Orders>("/reports", body)
+  answer = agent.post_json<Answer>("/reports", body)
   check(Clock.monotonic() - sent_at < 1s, "replacing every line took over a second")
-  check(orders.ignored == [max_lines.zero_pad(128)], "a line past the quota wasn't ignored")
-  check(orders.counted and orders.mask.size == max_lines, "a storming line wasn't masked")
+  check(answer.ignored == [max_lines.zero_pad(128)], "a line past the quota wasn't ignored")
+  check(answer.counted and answer.mask.size == max_lines, "a storming line wasn't masked")
 
   // The holds are really on the disk.
   _ = exec.stop(server, :kill, 0s)
   server = start()
   check(board_size(lead) == max_lines, "a hold was lost")
   later =
-    agent.post_json<Orders>("/reports", json.encode(Report { second: now + 1, counts: Map() }))
-  check(later.counted and later.mask == orders.mask, "a line was unmasked early")
+    agent.post_json<Answer>("/reports", json.encode(Report { second: now + 1, counts: Map() }))
+  check(later.counted and later.mask == answer.mask, "a line was unmasked early")
 
   _ = lead.request("/hosts/db1", web.Request { method: "DELETE" })
   check(board_size(lead) == 0, "a removed host's line is on the board")
