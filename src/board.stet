@@ -6,6 +6,7 @@ import server/rules
 import server/updates
 import server/verbs { Verbs }
 import ./line { Line }
+import ./order { Order }
 import ./paging { Wanted }
 import ./policy { Policy }
 import ./state { database, LineKey }
@@ -31,6 +32,7 @@ pub data LineView {
   hold: HoldView?,
   last_release: ReleaseView?,
   own_policy: Policy?,
+  order: Order?,
 }
 
 pub LineView is Json { writes_null = true }
@@ -57,13 +59,14 @@ pub fn view(key: LineKey, line: Line, fleet_policy: Policy) -> LineView {
     }),
     last_release: line.last_release.map(release => ReleaseView { at: release.at, by: release.by }),
     own_policy: line.own_policy,
+    order: line.order,
   }
 }
 
 fn show_board(_: SignedIn<Text>, request: Request, wanted: Wanted) -> Lines {
   database.read(request, state => {
-    held = state.lines.all_by(it => it.held)
-    page = held.page(wanted.from, wanted.limit, (key, line) => view(key, line, state.policy))
+    masked = state.lines.all_by(it => it.masked)
+    page = masked.page(wanted.from, wanted.limit, (key, line) => view(key, line, state.policy))
     Lines { lines: page.items, next: page.next }
   })
 }

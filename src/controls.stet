@@ -1,10 +1,12 @@
-// What engineers can change: they release lines by hand, and tune the policies.
+// What engineers can change: they release lines by hand, tune the policies and give orders.
 import error
+import json { Json }
 import server/http { Request, Response, SignedIn }
 import server/verbs { Verbs }
 import ./board
 import ./line { Line }
 import ./names { LineName }
+import ./order { Action, Order, Reason }
 import ./policy { Policy }
 import ./state { database, LineKey, State }
 
@@ -18,6 +20,8 @@ pub fn add_routes(edit router: http.Router<Text>) {
   // allow(mass-assignment): engineers set every field of a policy
   router.write("PUT /hosts/:host/lines/:line/policy", tune_line)
   router.write("DELETE /hosts/:host/lines/:line/policy", untune_line)
+  router.write("PUT /hosts/:host/lines/:line/order", give_order)
+  router.write("DELETE /hosts/:host/lines/:line/order", lift_order)
 }
 
 fn release(caller: SignedIn<Text>, request: Request, host: Str, line: Str) -> Response {
@@ -58,40 +62,90 @@ fn tune_line(
 }
 
 fn set_own_policy(edit state: State, host: Str, line: Str, policy: Policy) -> Line {
-  spec before = old state
   claim if succeeds { state.lines.row((host, line))?.own_policy == some(policy) }
+  claim if fails { has_no_place(old state, state, host, line) }
+  claim leaves_other_lines(old state, state, host, line)
 
-  // **Only a new line is refused,** when its host is full and has no spare line.
-  claim if fails {
-    before.lines.row((host, line)) is none
-      and state.line_count(host) >= 10_000
-      and every name: Text { not state.can_spare((host, name), Map()) }
-  }
-
-  // **Other lines are left alone,** unless they're spare and the host is full.
-  claim every key: LineKey {
-    key == (host, line)
-      or state.lines.row(key) == before.lines.row(key)
-      or (key.0 == host
-        and state.lines.row(key) is none
-        and before.can_spare(key, Map())
-        and state.line_count(host) >= 10_000)
-  }
-
-  if not state.lines.has((host, line)) and state.make_room(host, 1) < 1 {
-    fail error.conflict("A host can have at most 10,000 lines.")
-  }
-
+  make_room_for(edit state, host, line)
   var tuned = state.lines.get((host, line)) else Line.new(policy)
   tuned.own_policy = policy
   state.lines.put((host, line), tuned)
   tuned
 }
 
+fn make_room_for(edit state: State, host: Str, line: Str) {
+  if not state.lines.has((host, line)) and state.make_room(host, 1) < 1 {
+    fail error.conflict("A host can have at most 10,000 lines.")
+  }
+}
+
+// **Only a new line is refused,** when its host is full and has no spare line.
+spec fn has_no_place(before: State, after: State, host: Str, line: Str) -> Bool {
+  before.lines.row((host, line)) is none
+    and after.line_count(host) >= 10_000
+    and every name: Text { not after.can_spare((host, name), Map()) }
+}
+
+// **Other lines are left alone,** unless they're spare and the host is full.
+spec fn leaves_other_lines(before: State, after: State, host: Str, line: Str) -> Bool {
+  every key: LineKey {
+    key == (host, line)
+      or after.lines.row(key) == before.lines.row(key)
+      or (key.0 == host
+        and after.lines.row(key) is none
+        and before.can_spare(key, Map())
+        and after.line_count(host) >= 10_000)
+  }
+}
+
 fn untune_line(caller: SignedIn<Text>, request: Request, host: Str, line: Str) -> Response {
   database.write(request, caller, (state, _) => {
     if not state.lines.update((host, line), row => { row.own_policy = none }) {
       fail error.not_found()
+    }
+
+    http.empty(204)
+  })
+}
+
+data NewOrder is Json { action: Action, reason: Reason }
+
+// Like tuning, this adds a line that hasn't been reported yet.
+fn give_order(
+  caller: SignedIn<Text>,
+  request: Request,
+  host: Str,
+  line: LineName,
+  new: NewOrder,
+) -> Response {
+  database.write(request, caller, (state, tx) => {
+    engineer = tx.members.get(tx.user_id) else fail error.forbidden()
+    _ = error.found(state.hosts.get(host))
+    order = Order { action: new.action, reason: new.reason, by: engineer.name, at: tx.now }
+    ordered = set_order(edit state, host, line, order)
+    tx.log_after_commit("gave line {line} of {host} a {new.action} order, for {engineer.id}")
+    http.json_of(200, board.view((host, line), ordered, state.policy))
+  })
+}
+
+fn set_order(edit state: State, host: Str, line: Str, order: Order) -> Line {
+  claim if succeeds { state.lines.row((host, line))?.order == some(order) }
+  claim if fails { has_no_place(old state, state, host, line) }
+  claim leaves_other_lines(old state, state, host, line)
+
+  make_room_for(edit state, host, line)
+  found = state.lines.get((host, line)) else Line.new(state.policy)
+  ordered = found.with_order(order)
+  state.lines.put((host, line), ordered)
+  ordered
+}
+
+fn lift_order(caller: SignedIn<Text>, request: Request, host: Str, line: Str) -> Response {
+  database.write(request, caller, (state, tx) => {
+    found = error.found(state.lines.get((host, line)))
+    if found.order is not none {
+      state.lines.put((host, line), found.without_order())
+      tx.log_after_commit("lifted the order on line {line} of {host}, for {tx.user_id}")
     }
 
     http.empty(204)

@@ -1,6 +1,7 @@
 // One interrupt line: when it's quarantined, for how long, and when it's released.
 import server/store
 import ./bucket { Bucket }
+import ./order { Order }
 import ./policy { Policy }
 import ./quiet { QuietRun, Sample }
 
@@ -25,6 +26,7 @@ pub type Line {
   pub readonly hold: Hold? = none,
   pub readonly last_release: Release? = none,
   pub own_policy: Policy? = none,  // replaces the fleet's
+  pub readonly order: Order? = none,
 }
 
 pub Line is store.Row, Equal
@@ -39,12 +41,15 @@ pub fn Line.policy(self, fleet_policy: Policy) -> Policy { @own_policy else flee
 
 pub fn Line.is_held(self) -> Bool { @hold is not none }
 
+pub fn Line.is_masked(self) -> Bool { @is_held() or @order?.action == some(:mask) }
+
 // Whether forgetting the line would lose nothing. A stored bucket can be larger than the fleet's
 // until its host's next report, and is shown as full if it has that much in it.
 pub fn Line.is_spare(self, fleet_policy: Policy) -> Bool {
   not @is_held()
     and @offenses == 0
     and @own_policy is none
+    and @order is none
     and @bucket.level >= fleet_policy.capacity
 }
 
@@ -145,6 +150,11 @@ pub fn Line.released_by_hand(self, policy: Policy, engineer: Str, now: Moment) -
 
   if @is_held() { @released(policy, Release { at: now, by: engineer }) } else { none }
 }
+
+// A new order replaces the old one whole.
+pub fn Line.with_order(self, take order: Order) -> Line { Line { ..self, order } }
+
+pub fn Line.without_order(self) -> Line { Line { ..self, order: none } }
 
 // The bucket starts full, or the storm that was just paid for could count as the next offense too.
 fn Line.released(self, policy: Policy, take release: Release) -> Line {

@@ -131,6 +131,7 @@ fn ModelHost.report(
 
 data ShownHold is Json { since: Moment, until: Moment, quiet_for_seconds: Int }
 data ShownRelease is Json { at: Moment, by: Text? }
+data ShownOrder is Json { action: Text, reason: Text, by: Text, at: Moment }
 
 data Shown is Json {
   host: Text,
@@ -141,6 +142,7 @@ data Shown is Json {
   hold: ShownHold?,
   last_release: ShownRelease?,
   own_policy: Numbers?,
+  order: ShownOrder?,
 }
 
 data ShownIgnored is Json { at: Moment, count: Int, line: Text }

@@ -27,7 +27,7 @@ pub fn add_routes(edit router: http.Router<Text>) {
 // doesn't leave the host's other lines unguarded.
 data Report is Json { second: Second, counts: Map<Text, Count> }
 
-// `mask` is every line of the host's that's quarantined, so a lost answer does no lasting harm.
+// `mask` is every line of the host's that's to be masked, so a lost answer does no lasting harm.
 // `ignored` is the report's new lines that couldn't be added. `last_second` is that of the host's
 // last counted report, from which an agent whose clock was set back can go on.
 data Answer is Json { counted: Bool, mask: List<Text>, ignored: List<Text>, last_second: Second }
@@ -123,11 +123,10 @@ fn take_report(edit state: State, edit tx: Tx, host: Str, report: Report) -> Ans
     key.0 == host or state.lines.row(key) == before.lines.row(key)
   }
 
-  // **The agent is told to mask just its host's quarantined lines,** even after a repeat.
+  // **The agent is told to mask just its host's quarantined lines, and those with a `mask`
+  // order,** even after a repeat.
   claim if succeeds {
-    every name: Text {
-      result.mask.has(name) == (state.lines.row((host, name))?.hold is not none)
-    }
+    every name: Text { result.mask.has(name) == must_mask(state, (host, name)) }
   }
 
   now = tx.now.seconds()
@@ -142,7 +141,7 @@ fn take_report(edit state: State, edit tx: Tx, host: Str, report: Report) -> Ans
   var row = state.hosts.get(host) else panic("a host's keys are revoked when it's removed")
   missed = seconds_missed(row.last_second, report.second, now) else {
     last_second = row.last_second else panic("a host's first report is always counted")
-    return Answer { counted: false, mask: held_lines(state, host), ignored: [], last_second }
+    return Answer { counted: false, mask: masked_lines(state, host), ignored: [], last_second }
   }
 
   ignored = add_new_lines(edit state, host, report)
@@ -153,7 +152,12 @@ fn take_report(edit state: State, edit tx: Tx, host: Str, report: Report) -> Ans
 
   state.hosts.put(host, row)
   step_lines(edit state, edit tx, host, report, missed)
-  Answer { counted: true, mask: held_lines(state, host), ignored, last_second: report.second }
+  Answer { counted: true, mask: masked_lines(state, host), ignored, last_second: report.second }
+}
+
+spec fn must_mask(state: State, key: LineKey) -> Bool {
+  state.lines.row(key) is some(line)
+    and (line.hold is not none or line.order?.action is some(:mask))
 }
 
 // The line that a report finds: the stored one, or a new one if this report is the first to name
@@ -291,12 +295,10 @@ fn step_lines(edit state: State, edit tx: Tx, host: Str, report: Report, missed:
   }
 }
 
-fn held_lines(state: State, host: Str) -> List<Text> {
-  claim every name: Text {
-    result.has(name) == (state.lines.row((host, name))?.hold is not none)
-  }
+fn masked_lines(state: State, host: Str) -> List<Text> {
+  claim every name: Text { result.has(name) == must_mask(state, (host, name)) }
 
-  state.lines.all_with_key(it => it.held, host).keys().map(key => key.1)
+  state.lines.all_with_key(it => it.masked, host).keys().map(key => key.1)
 }
 
 // How many seconds went unreported between a host's last report and this one. Returns none if this

@@ -98,3 +98,11 @@ pub fn seconds_to_release(agent: TestClient) -> Int {
 
   panic("the line was never released")
 }
+
+// `path` is a line's.
+pub fn give_order(person: TestClient, path: Str, action: Str) -> Reply {
+  person.put(
+    "{path}/order",
+    json.object().put("action", action).put("reason", "ticket 41").finish(),
+  )
+}

@@ -20,12 +20,12 @@ pub data Host { added_at: Moment, last_second: Second? = none, last_ignored: Ign
 // A host's name and a line's.
 pub type LineKey = (Text, Text)
 
-// The quarantined lines, by host.
-pub data LineIndexes { held: store.Index<Text> }
+// The lines that agents are told to mask, by host.
+pub data LineIndexes { masked: store.Index<Text> }
 
 pub LineIndexes is store.Indexes<LineKey, Line> {
   fn add_keys(edit self, key: LineKey, line: Line) {
-    if line.is_held() { @held.add(key.0) }
+    if line.is_masked() { @masked.add(key.0) }
   }
 }
 
@@ -46,13 +46,14 @@ pub fn State.board_version(self) -> Int { @versions.get("board") else 0 }
 
 pub spec fn State.line_count(self, host: Str) -> Int { @lines.count_in(:under(host)) }
 
-// Whether the line has never been quarantined, has no policy of its own and is shown with a full
-// bucket, and isn't one that a report names.
+// Whether the line has never been quarantined, has no order or policy of its own and is shown with
+// a full bucket, and isn't one that a report names.
 pub spec fn State.can_spare(self, key: LineKey, named: Map<Text, Count>) -> Bool {
   @lines.row(key) is some(line)
     and line.hold is none
     and line.offenses == 0
     and line.own_policy is none
+    and line.order is none
     and min(line.bucket.level, @policy.capacity) == @policy.capacity
     and not named.has(key.1)
 }

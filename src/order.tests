@@ -1,0 +1,127 @@
+// Standing orders, as engineers and agents see them.
+import json
+import server/scenarios { Reply, TestClient, power_loss, start }
+import ./scene {
+  give_order, log_in, mask_in, new_agent, new_engineer, report_body, this_second, with_server,
+}
+
+with scenarios
+
+const loud = 900_000
+
+// An agent whose first report is for 30 seconds ago, and each later one for the next second.
+data Agent { client: TestClient, next_second: Int, last_body: Text = "" }
+
+fn Agent.new(lead: TestClient, host: Str) -> Agent {
+  Agent { client: new_agent(lead, host), next_second: this_second() - 30 }
+}
+
+// Returns the lines to mask, with commas between them.
+fn Agent.report(edit self, counts: [(Str, Int)]) -> Text {
+  @last_body = report_body(@next_second, counts)
+  @next_second += 1
+  reply = @client.post("/reports", @last_body)
+  expect reply.json_at("counted") == "true"
+  mask_in(reply)
+}
+
+fn Agent.repeat(self) -> Text {
+  reply = @client.post("/reports", @last_body)
+  expect reply.json_at("counted") == "false"
+  mask_in(reply)
+}
+
+// The names of the lines in a list, with commas between them.
+fn listed(person: TestClient, path: Str) -> Text {
+  page = person.get(path)
+  List.filled_by(page.int_at("lines.size"), i => page.text_at("lines.{i}.line")).join(",")
+}
+
+fn moment_at(reply: Reply, field: Str) -> Moment { json.decode<Moment>(reply.json_at(field)) }
+
+fn hold_length(line: Reply) -> Duration {
+  moment_at(line, "hold.until") - moment_at(line, "hold.since")
+}
+
+fn lift(person: TestClient, path: Str) -> Int { person.delete("{path}/order").status() }
+
+const nic = "/hosts/db1/lines/nic"
+
+test "a mask order masks a line that isn't quarantined, until it's lifted" {
+  with_server(() => {
+    lead = log_in("lead")
+    ann = new_engineer(lead, "ann")
+    var agent = Agent(lead, "db1")
+    _ = agent.report([("nic", 1)])
+    expect ann.get(nic).json_at("order") == "null"
+
+    given = give_order(ann, nic, "mask")
+    expect given.status() == 200 and given.body == ann.get(nic).body
+    expect given.json_at("hold") == "null" and given.int_at("offenses") == 0
+    expect given.text_at("order.by") == "ann@example.com"
+    expect agent.repeat() == "nic"
+    expect listed(ann, "/board") == "nic"
+    expect ann.post("{nic}/release", "").status() == 409
+
+    power_loss()
+    start([])
+    expect agent.report([]) == "nic"
+
+    expect lift(ann, nic) == 204 and lift(ann, nic) == 204
+    expect agent.report([]) == ""
+    expect listed(ann, "/board") == ""
+  })
+}
+
+test "holds and offenses go on under a mask order, and a release ends only the quarantine" {
+  with_server(() => {
+    lead = log_in("lead")
+    ann = new_engineer(lead, "ann")
+    var agent = Agent(lead, "db1")
+    _ = agent.report([("nic", loud)])
+    hold = ann.get(nic).json_at("hold")
+    expect give_order(ann, nic, "mask").status() == 200 and lift(ann, nic) == 204
+    expect ann.get(nic).json_at("hold") == hold and agent.report([]) == "nic"
+
+    order = give_order(ann, nic, "mask").json_at("order")
+    released = ann.post("{nic}/release", "")
+    expect released.status() == 200 and released.json_at("hold") == "null"
+    expect released.int_at("offenses") == 1 and released.json_at("order") == order
+    expect agent.report([]) == "nic"
+
+    expect agent.report([("a", loud), ("nic", loud), ("z", loud)]) == "a,nic,z"
+    line = ann.get(nic)
+    expect line.int_at("offenses") == 2 and hold_length(line) == 60s
+    expect listed(ann, "/board") == "a,nic,z"
+  })
+}
+
+test "an order that's malformed, or isn't an engineer's, changes nothing" {
+  with_server(() => {
+    lead = log_in("lead")
+    (ann, agent) = (new_engineer(lead, "ann"), new_agent(lead, "db1"))
+    order = give_order(ann, nic, "mask").json_at("order")
+    for bad in [
+      `{"action":"off","reason":"ticket 41"}`,
+      `{"action":{"mask":[]},"reason":"ticket 41"}`,
+      `{"reason":"ticket 41"}`,
+      `{"action":"mask"}`,
+      `{"action":"mask","reason":""}`,
+      `{"action":"mask","reason":"?"}`.replace("?", "a".repeat(201)),
+      `{"action":"mask","reason":"ticket 41","by":"bo@example.com"}`,
+    ] {
+      expect ann.put("{nic}/order", bad).status() == 400
+    }
+
+    expect give_order(agent, nic, "mask").status() == 401 and lift(agent, nic) == 401
+    expect ann.get(nic).json_at("order") == order
+
+    expect give_order(ann, "/hosts/db2/lines/nic", "mask").status() == 404
+    expect give_order(ann, "/hosts/db1/lines/{"a".repeat(129)}", "mask").status() == 404
+    expect lift(ann, "/hosts/db1/lines/usb") == 404
+
+    reason = "é".repeat(200)
+    given = ann.put("{nic}/order", `{"action":"mask","reason":"?"}`.replace("?", reason))
+    expect given.status() == 200 and ann.get(nic).text_at("order.reason") == reason
+  })
+}
