@@ -135,7 +135,7 @@ fn set_order(edit state: State, host: Str, line: Str, order: Order) -> Line {
 
   make_room_for(edit state, host, line)
   found = state.lines.get((host, line)) else Line.new(state.policy)
-  ordered = found.with_order(order)
+  ordered = found.with_order(found.policy(state.policy), order)
   state.lines.put((host, line), ordered)
   ordered
 }

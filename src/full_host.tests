@@ -3,7 +3,7 @@ import json
 import tasks
 import server/scenarios { Reply, TestClient }
 import ./policy { first_policy }
-import ./scene { log_in, mask_in, new_agent, report_body, this_second, with_server }
+import ./scene { give_order, log_in, mask_in, new_agent, report_body, this_second, with_server }
 
 with scenarios
 
@@ -89,6 +89,26 @@ test "a line isn't spare if it's held, has offended, has spent tokens, is tuned 
     expect lines_of(lead, "db2") == ["a", "b"] + kept
     expect lead.get("/hosts/db2/lines/v0001").int_at("offenses") == 1
     expect lead.get("/hosts/db2/lines/v0002").int_at("level") == 150_000
+  })
+}
+
+test "an order makes room as tuning does, and its line isn't spare" {
+  set_time_limit(120s)
+  with_server(() => {
+    lead = log_in("lead")
+    agent = new_agent(lead, "db5")
+    now = this_second()
+    _ = send(agent, now - 30, ten_thousand())
+    expect give_order(lead, "/hosts/db5/lines/v0000", "watch").status() == 200
+    expect give_order(lead, "/hosts/db5/lines/gpu0", "mask").status() == 200
+    expect status_of(lead, "db5", "v0001") == 404
+
+    expect send(agent, now - 29, [("new", 1)]).body == answer(true, ["gpu0"], [], now - 29)
+    expect ["v0002", "v0000", "gpu0"].map(line => status_of(lead, "db5", line)) == [404, 200, 200]
+
+    _ = send(new_agent(lead, "db10"), now - 30, ten_thousand(loud))
+    expect give_order(lead, "/hosts/db10/lines/gpu0", "mask").status() == 409
+    expect give_order(lead, "/hosts/db10/lines/v0000", "mask").status() == 200
   })
 }
 

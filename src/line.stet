@@ -28,6 +28,8 @@ pub type Line {
   pub own_policy: Policy? = none,  // replaces the fleet's
   pub readonly order: Order? = none,
 }
+  // **A watched line is never quarantined.**
+  claim @hold is none or @order?.action != some(:watch)
 
 pub Line is store.Row, Equal
 
@@ -42,6 +44,8 @@ pub fn Line.policy(self, fleet_policy: Policy) -> Policy { @own_policy else flee
 pub fn Line.is_held(self) -> Bool { @hold is not none }
 
 pub fn Line.is_masked(self) -> Bool { @is_held() or @order?.action == some(:mask) }
+
+pub fn Line.is_watched(self) -> Bool { @order?.action == some(:watch) }
 
 // Whether forgetting the line would lose nothing. A stored bucket can be larger than the fleet's
 // until its host's next report, and is shown as full if it has that much in it.
@@ -58,11 +62,15 @@ pub fn Line.is_spare(self, fleet_policy: Policy) -> Bool {
 pub fn Line.after_report(self, policy: Policy, sample: Sample, missed: Size, now: Moment) -> Line {
   claim never panics
 
-  // **Quarantine.** A free line is held exactly when it drains its bucket, for the hold that its
-  // repeat count gives.
+  // **Quarantine.** A free line that isn't watched is held exactly when it drains its bucket, for
+  // the hold that its repeat count gives.
   spec tokens = min(@bucket.level + policy.rate * missed, policy.capacity) + policy.rate
   spec seconds = min(policy.base_hold_seconds * 2.power(@offenses), policy.max_hold_seconds)
-  claim if @hold is none { (result.hold is not none) == (sample.count >= tokens) }
+  spec is_watched = @order?.action == some(:watch)
+  claim if @hold is none {
+    (result.hold is not none) == (sample.count >= tokens and not is_watched)
+  }
+
   claim if @hold is none and result.hold is some(hold) {
     hold.since == now
       and hold.until == now + Duration.from_seconds(seconds)
@@ -103,6 +111,14 @@ pub fn Line.after_report(self, policy: Policy, sample: Sample, missed: Size, now
   // A report never undoes an engineer's tuning.
   claim result.own_policy == @own_policy
 
+  // **An order stands,** and counts each report that drains the bucket.
+  claim if @order is some(was) {
+    storm_seconds = min(was.storm_seconds + if sample.count >= tokens { 1 } else { 0 }, 1 << 56)
+    result.order == some(Order { ..was, storm_seconds })
+  } else {
+    result.order is none
+  }
+
   // The bucket carries over to the next second, unless the line is released.
   claim result.bucket.capacity == policy.capacity
   claim if @hold is none or result.hold is not none {
@@ -114,14 +130,16 @@ pub fn Line.after_report(self, policy: Policy, sample: Sample, missed: Size, now
   bucket = @bucket.resized(policy.capacity)
     .after_idling(policy.rate, missed)
     .after_second(policy.rate, sample.count)
+  order = @order.map(given => given.after_second(bucket.is_drained()))
+  next = Line { ..self, bucket, order }
 
   if @hold is some(was) {
     hold = Hold { ..was, quiet: quiet.run_after(was.quiet, sample, policy.quiet_threshold) }
-    if hold.is_served(policy, now) { return @released(policy, Release { at: now, by: none }) }
-    return Line { ..self, bucket, hold }
+    if hold.is_served(policy, now) { return next.released(policy, Release { at: now, by: none }) }
+    return Line { ..next, hold }
   }
 
-  if not bucket.is_drained() { return Line { ..self, bucket } }
+  if not bucket.is_drained() or next.is_watched() { return next }
   length = policy.hold_seconds(@offenses)
   hold = Hold {
     since: now,
@@ -129,7 +147,7 @@ pub fn Line.after_report(self, policy: Policy, sample: Sample, missed: Size, now
     host_until: Moment.from_seconds(sample.second + length),
   }
 
-  Line { ..self, bucket, offenses: min(@offenses + 1, max_offenses), hold }
+  Line { ..next, offenses: min(@offenses + 1, max_offenses), hold }
 }
 
 // The quiet run has to reach the end of the hold too, by both clocks. Otherwise a backlog of old
@@ -151,8 +169,14 @@ pub fn Line.released_by_hand(self, policy: Policy, engineer: Str, now: Moment) -
   if @is_held() { @released(policy, Release { at: now, by: engineer }) } else { none }
 }
 
-// A new order replaces the old one whole.
-pub fn Line.with_order(self, take order: Order) -> Line { Line { ..self, order } }
+// A new order replaces the old one whole. Watching a held line is a release by hand.
+pub fn Line.with_order(self, policy: Policy, take order: Order) -> Line {
+  if order.action is :watch and @released_by_hand(policy, order.by, order.at) is some(freed) {
+    return Line { ..freed, order }
+  }
+
+  Line { ..self, order }
+}
 
 pub fn Line.without_order(self) -> Line { Line { ..self, order: none } }
 

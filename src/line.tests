@@ -57,6 +57,17 @@ test "old reports that arrive after the hold don't release a line" {
   expect not line.is_held()
 }
 
+test "a report that drains the bucket is a storm, even if it's quiet enough to release the line" {
+  lax = Policy { ..small, base_hold_seconds: 1, quiet_threshold: 99, quiet_seconds: 1 }
+  order = Order { action: :mask, reason: "broken", by: "ann", at: Moment.epoch() }
+  var line = Line.new(lax).with_order(lax, order)
+  for second in 0..2 {
+    line = line.after_report(lax, Sample { second, count: 30 }, 0, Moment.from_seconds(second))
+  }
+
+  expect not line.is_held() and line.bucket.level == 20 and line.order?.storm_seconds == 2
+}
+
 type Tick = skipped | raised(Few)
 type Few = Int where 0 <= it <= 40
 

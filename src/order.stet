@@ -1,12 +1,27 @@
 // A standing order, by which an engineer overrules the desk on one line.
 import json { Json }
 
-// `mask` keeps a line masked, whether or not it's quarantined.
-pub type Action = mask
+// `mask` keeps a line masked, whether or not it's quarantined. `watch` keeps it from being
+// quarantined.
+pub type Action = mask | watch
 
 pub type Reason = Text where 1 <= it.char_count() <= 200, "must be 1 to 200 characters"
 
-// `by` is the engineer's address, which outlasts their account. `at` is by the service's clock.
-pub data Order { action: Action, reason: Reason, by: Text, at: Moment }
+pub data Order {
+  action: Action,
+  reason: Reason,
+  by: Text,                 // the engineer's address, which outlasts their account
+  at: Moment,               // by the service's clock
+  storm_seconds: Size = 0,  // the reports that have drained the line's bucket since then
+}
 
 pub Order is Json { writes_null = true }
+
+// The count stops at the largest Size, which is two billion years of storms.
+pub fn Order.after_second(self, is_storm: Bool) -> Order {
+  if is_storm {
+    Order { ..self, storm_seconds: min(@storm_seconds + 1, 1 << 56) }
+  } else {
+    self
+  }
+}

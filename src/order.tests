@@ -45,6 +45,7 @@ fn hold_length(line: Reply) -> Duration {
 
 fn lift(person: TestClient, path: Str) -> Int { person.delete("{path}/order").status() }
 
+const disk = "/hosts/db1/lines/disk"
 const nic = "/hosts/db1/lines/nic"
 
 test "a mask order masks a line that isn't quarantined, until it's lifted" {
@@ -59,6 +60,7 @@ test "a mask order masks a line that isn't quarantined, until it's lifted" {
     expect given.status() == 200 and given.body == ann.get(nic).body
     expect given.json_at("hold") == "null" and given.int_at("offenses") == 0
     expect given.text_at("order.by") == "ann@example.com"
+    expect given.int_at("order.storm_seconds") == 0
     expect agent.repeat() == "nic"
     expect listed(ann, "/board") == "nic"
     expect ann.post("{nic}/release", "").status() == 409
@@ -92,7 +94,41 @@ test "holds and offenses go on under a mask order, and a release ends only the q
     expect agent.report([("a", loud), ("nic", loud), ("z", loud)]) == "a,nic,z"
     line = ann.get(nic)
     expect line.int_at("offenses") == 2 and hold_length(line) == 60s
+    expect line.int_at("order.storm_seconds") == 1
     expect listed(ann, "/board") == "a,nic,z"
+  })
+}
+
+test "a watch order releases a line, and counts its storms until it's lifted" {
+  with_server(() => {
+    lead = log_in("lead")
+    ann = new_engineer(lead, "ann")
+    var agent = Agent(lead, "db1")
+    expect agent.report([("disk", loud)]) == "disk"
+
+    given = give_order(ann, disk, "watch")
+    expect given.json_at("hold") == "null" and given.int_at("offenses") == 1
+    expect given.int_at("level") == 250_000
+    expect given.text_at("last_release.by") == "ann@example.com"
+    expect listed(ann, "/board") == ""
+
+    expect agent.report([("disk", loud)]) == "" and agent.repeat() == ""
+    expect agent.report([("disk", 50_000)]) == "" and agent.report([("disk", 49_999)]) == ""
+    stormed = ann.get(disk)
+    expect stormed.int_at("level") == 1 and stormed.int_at("offenses") == 1
+    expect stormed.int_at("order.storm_seconds") == 2
+
+    again = give_order(ann, disk, "watch")
+    expect again.int_at("level") == 1 and again.int_at("order.storm_seconds") == 0
+    expect listed(ann, "/board") == ""
+
+    // An empty bucket is an offense only when a report drains it again.
+    expect agent.report([("disk", loud)]) == "" and lift(ann, disk) == 204
+    lifted = ann.get(disk)
+    expect lifted.int_at("level") == 0 and lifted.json_at("hold") == "null"
+    expect listed(ann, "/board") == ""
+    expect agent.report([("disk", 49_999)]) == "" and agent.report([("disk", 50_001)]) == "disk"
+    expect ann.get(disk).int_at("offenses") == 2 and hold_length(ann.get(disk)) == 60s
   })
 }
 
