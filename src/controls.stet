@@ -4,6 +4,7 @@ import json { Json }
 import server/http { Request, Response, SignedIn }
 import server/verbs { Verbs }
 import ./board
+import ./bucket { Amount }
 import ./line { Line }
 import ./names { LineName }
 import ./order { Action, Order, Reason }
@@ -108,7 +109,10 @@ fn untune_line(caller: SignedIn<Text>, request: Request, host: Str, line: Str) -
   })
 }
 
-data NewOrder is Json { action: Action, reason: Reason }
+data NewOrder { action: Action, reason: Reason, seconds: Amount? }
+
+// A null may be a client's failed sum, and mustn't pass for an order that never ends.
+NewOrder is Json { null_is_none = false }
 
 // Like tuning, this adds a line that hasn't been reported yet.
 fn give_order(
@@ -121,7 +125,8 @@ fn give_order(
   database.write(request, caller, (state, tx) => {
     engineer = tx.members.get(tx.user_id) else fail error.forbidden()
     _ = error.found(state.hosts.get(host))
-    order = Order { action: new.action, reason: new.reason, by: engineer.name, at: tx.now }
+    until = new.seconds.map(seconds => tx.now + Duration.from_seconds(seconds))
+    order = Order { action: new.action, reason: new.reason, by: engineer.name, at: tx.now, until }
     ordered = set_order(edit state, host, line, order)
     tx.log_after_commit("gave line {line} of {host} a {new.action} order, for {engineer.id}")
     http.json_of(200, board.view((host, line), ordered, state.policy))

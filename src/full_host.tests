@@ -1,7 +1,7 @@
 // A host with 10,000 lines, where a new line can only take the place of a spare one.
 import json
 import tasks
-import server/scenarios { Reply, TestClient }
+import server/scenarios { Reply, TestClient, wait }
 import ./policy { first_policy }
 import ./scene { give_order, log_in, mask_in, new_agent, report_body, this_second, with_server }
 
@@ -109,6 +109,23 @@ test "an order makes room as tuning does, and its line isn't spare" {
     _ = send(new_agent(lead, "db10"), now - 30, ten_thousand(loud))
     expect give_order(lead, "/hosts/db10/lines/gpu0", "mask").status() == 409
     expect give_order(lead, "/hosts/db10/lines/v0000", "mask").status() == 200
+  })
+}
+
+test "the report that ends an order can't forget its line, but the next one can" {
+  set_time_limit(120s)
+  with_server(() => {
+    lead = log_in("lead")
+    agent = new_agent(lead, "db1")
+    now = this_second()
+    _ = send(agent, now - 30, ten_thousand())
+    _ = give_order(lead, "/hosts/db1/lines/v0000", "mask", 1)
+    wait(2s)
+
+    expect mask_in(send(agent, now - 29, [("x", 1)])) == ""
+    expect status_of(lead, "db1", "v0000") == 200 and status_of(lead, "db1", "v0001") == 404
+    _ = send(agent, now - 28, [("y", 1)])
+    expect status_of(lead, "db1", "v0000") == 404
   })
 }
 

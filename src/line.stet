@@ -66,7 +66,8 @@ pub fn Line.after_report(self, policy: Policy, sample: Sample, missed: Size, now
   // the hold that its repeat count gives.
   spec tokens = min(@bucket.level + policy.rate * missed, policy.capacity) + policy.rate
   spec seconds = min(policy.base_hold_seconds * 2.power(@offenses), policy.max_hold_seconds)
-  spec is_watched = @order?.action == some(:watch)
+  spec is_over = @order?.until is some(end) and now >= end
+  spec is_watched = @order?.action == some(:watch) and not is_over
   claim if @hold is none {
     (result.hold is not none) == (sample.count >= tokens and not is_watched)
   }
@@ -111,8 +112,8 @@ pub fn Line.after_report(self, policy: Policy, sample: Sample, missed: Size, now
   // A report never undoes an engineer's tuning.
   claim result.own_policy == @own_policy
 
-  // **An order stands,** and counts each report that drains the bucket.
-  claim if @order is some(was) {
+  // **An order stands until its time has passed,** and counts each report that drains the bucket.
+  claim if @order is some(was) and not is_over {
     storm_seconds = min(was.storm_seconds + if sample.count >= tokens { 1 } else { 0 }, 1 << 56)
     result.order == some(Order { ..was, storm_seconds })
   } else {
@@ -130,7 +131,9 @@ pub fn Line.after_report(self, policy: Policy, sample: Sample, missed: Size, now
   bucket = @bucket.resized(policy.capacity)
     .after_idling(policy.rate, missed)
     .after_second(policy.rate, sample.count)
-  order = @order.map(given => given.after_second(bucket.is_drained()))
+
+  // A report that ends an order no longer obeys it.
+  order = @order?.after_report(bucket.is_drained(), now)
   next = Line { ..self, bucket, order }
 
   if @hold is some(was) {

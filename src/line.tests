@@ -68,6 +68,16 @@ test "a report that drains the bucket is a storm, even if it's quiet enough to r
   expect not line.is_held() and line.bucket.level == 20 and line.order?.storm_seconds == 2
 }
 
+test "an order ends at its very moment, by the service's clock and not the host's" {
+  until = Moment.from_seconds(50)
+  order = Order { action: :watch, reason: "busy", by: "ann", at: Moment.epoch(), until }
+  line = Line.new(small).with_order(small, order)
+  early = line.after_report(small, Sample { second: 99, count: 30 }, 0, until - 1ms)
+  expect early.is_watched() and not early.is_held()
+  due = line.after_report(small, Sample { second: 0, count: 30 }, 0, until)
+  expect due.order is none and due.is_held()
+}
+
 type Tick = skipped | raised(Few)
 type Few = Int where 0 <= it <= 40
 

@@ -131,7 +131,15 @@ fn ModelHost.report(
 
 data ShownHold is Json { since: Moment, until: Moment, quiet_for_seconds: Int }
 data ShownRelease is Json { at: Moment, by: Text? }
-data ShownOrder is Json { action: Text, reason: Text, by: Text, at: Moment, storm_seconds: Int }
+
+data ShownOrder is Json {
+  action: Text,
+  reason: Text,
+  by: Text,
+  at: Moment,
+  until: Moment?,
+  storm_seconds: Int,
+}
 
 data Shown is Json {
   host: Text,

@@ -1,6 +1,6 @@
 // Standing orders, as engineers and agents see them.
 import json
-import server/scenarios { Reply, TestClient, power_loss, start }
+import server/scenarios { Reply, TestClient, power_loss, start, wait }
 import ./scene {
   give_order, log_in, mask_in, new_agent, new_engineer, report_body, this_second, with_server,
 }
@@ -60,7 +60,7 @@ test "a mask order masks a line that isn't quarantined, until it's lifted" {
     expect given.status() == 200 and given.body == ann.get(nic).body
     expect given.json_at("hold") == "null" and given.int_at("offenses") == 0
     expect given.text_at("order.by") == "ann@example.com"
-    expect given.int_at("order.storm_seconds") == 0
+    expect given.json_at("order.until") == "null" and given.int_at("order.storm_seconds") == 0
     expect agent.repeat() == "nic"
     expect listed(ann, "/board") == "nic"
     expect ann.post("{nic}/release", "").status() == 409
@@ -132,6 +132,43 @@ test "a watch order releases a line, and counts its storms until it's lifted" {
   })
 }
 
+test "an order ends with the first counted report after its time, which no longer obeys it" {
+  with_server(() => {
+    lead = log_in("lead")
+    ann = new_engineer(lead, "ann")
+    var agent = Agent(lead, "db4")
+    (a, b) = ("/hosts/db4/lines/a", "/hosts/db4/lines/b")
+    expect give_order(ann, a, "mask", 2).status() == 200
+    expect give_order(ann, b, "watch", 2).status() == 200
+    expect agent.report([("b", loud)]) == "a"
+
+    wait(3s)
+    expect ann.get(a).text_at("order.action") == "mask"
+    expect ann.get(b).text_at("order.action") == "watch"
+    expect agent.repeat() == "a"
+
+    expect agent.report([("b", loud)]) == "b"
+    expect ann.get(a).json_at("order") == "null" and ann.get(b).json_at("order") == "null"
+    expect ann.get(b).int_at("offenses") == 1 and hold_length(ann.get(b)) == 30s
+  })
+}
+
+test "an order lasts for its seconds, and one that replaces it doesn't inherit its end" {
+  with_server(() => {
+    lead = log_in("lead")
+    var agent = Agent(lead, "db1")
+    for seconds in [1_000_000_000, 1] {
+      given = give_order(lead, nic, "mask", seconds)
+      expect moment_at(given, "order.until") - moment_at(given, "order.at")
+        == Duration.from_seconds(seconds)
+    }
+
+    expect give_order(lead, nic, "mask").json_at("order.until") == "null"
+    wait(3s)
+    expect agent.report([]) == "nic"
+  })
+}
+
 test "an order that's malformed, or isn't an engineer's, changes nothing" {
   with_server(() => {
     lead = log_in("lead")
@@ -144,6 +181,10 @@ test "an order that's malformed, or isn't an engineer's, changes nothing" {
       `{"action":"mask"}`,
       `{"action":"mask","reason":""}`,
       `{"action":"mask","reason":"?"}`.replace("?", "a".repeat(201)),
+      `{"action":"mask","reason":"ticket 41","seconds":0}`,
+      `{"action":"mask","reason":"ticket 41","seconds":1000000001}`,
+      `{"action":"mask","reason":"ticket 41","seconds":1.5}`,
+      `{"action":"mask","reason":"ticket 41","seconds":null}`,
       `{"action":"mask","reason":"ticket 41","by":"bo@example.com"}`,
     ] {
       expect ann.put("{nic}/order", bad).status() == 400

@@ -283,6 +283,10 @@ fn step_lines(edit state: State, edit tx: Tx, host: Str, report: Report, missed:
     // Most lines are full and stay full, so most aren't written.
     if next == line { continue }
     state.lines.put(key, next)
+    if line.order is not none and next.order is none {
+      tx.log_after_commit("the order on line {name} of {host} ran out")
+    }
+
     if next.is_held() != line.is_held() {
       tx.log_after_commit(
         if next.is_held() {

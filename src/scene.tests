@@ -100,9 +100,8 @@ pub fn seconds_to_release(agent: TestClient) -> Int {
 }
 
 // `path` is a line's.
-pub fn give_order(person: TestClient, path: Str, action: Str) -> Reply {
-  person.put(
-    "{path}/order",
-    json.object().put("action", action).put("reason", "ticket 41").finish(),
-  )
+pub fn give_order(person: TestClient, path: Str, action: Str, seconds: Int? = none) -> Reply {
+  var fields = json.object().put("action", action).put("reason", "ticket 41")
+  if seconds is some(length) { fields = fields.put("seconds", length) }
+  person.put("{path}/order", fields.finish())
 }
