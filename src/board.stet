@@ -1,4 +1,4 @@
-// What engineers watch: the board of quarantined lines, and each host's lines.
+// What engineers watch: the board of masked or storming lines, the orders, and each host's lines.
 import error
 import json { Json }
 import server/http { Request, SignedIn }
@@ -14,6 +14,7 @@ import ./state { database, LineKey }
 pub fn add_routes(edit router: http.Router<Text>) {
   router.read("GET /board", show_board)
   router.stream("GET /board/events", watch)
+  router.read("GET /orders", list_orders)
   router.read("GET /hosts/:host/lines", list_lines)
   router.read("GET /hosts/:host/lines/:line", show_line)
 }
@@ -65,13 +66,21 @@ pub fn view(key: LineKey, line: Line, fleet_policy: Policy) -> LineView {
 
 fn show_board(_: SignedIn<Text>, request: Request, wanted: Wanted) -> Lines {
   database.read(request, state => {
-    masked = state.lines.all_by(it => it.masked)
-    page = masked.page(wanted.from, wanted.limit, (key, line) => view(key, line, state.policy))
+    listed = state.lines.all_by(it => it.on_board)
+    page = listed.page(wanted.from, wanted.limit, (key, line) => view(key, line, state.policy))
     Lines { lines: page.items, next: page.next }
   })
 }
 
-// Sends `changed` at once, and again whenever a line joins or leaves the board.
+fn list_orders(_: SignedIn<Text>, request: Request, wanted: Wanted) -> Lines {
+  database.read(request, state => {
+    listed = state.lines.all_by(it => it.ordered)
+    page = listed.page(wanted.from, wanted.limit, (key, line) => view(key, line, state.policy))
+    Lines { lines: page.items, next: page.next }
+  })
+}
+
+// Sends `changed` at once, and again whenever the board's version rises.
 fn watch(caller: SignedIn<Text>, edit out: http.Stream, request: Request) {
   updates.notify_on_change(request, caller.id, edit out, () => {
     version = database.state().board_version()

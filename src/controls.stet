@@ -128,6 +128,9 @@ fn give_order(
     until = new.seconds.map(seconds => tx.now + Duration.from_seconds(seconds))
     order = Order { action: new.action, reason: new.reason, by: engineer.name, at: tx.now, until }
     ordered = set_order(edit state, host, line, order)
+
+    // The rows can't show this if it replaces an order that's just the same.
+    state.raise_board_version()
     tx.log_after_commit("gave line {line} of {host} a {new.action} order, for {engineer.id}")
     http.json_of(200, board.view((host, line), ordered, state.policy))
   })

@@ -47,6 +47,11 @@ pub fn Line.is_masked(self) -> Bool { @is_held() or @order?.action == some(:mask
 
 pub fn Line.is_watched(self) -> Bool { @order?.action == some(:watch) }
 
+// Nothing stops a watched line's storms, so they stay in view until its order is replaced or ends.
+pub fn Line.is_on_board(self) -> Bool {
+  @is_masked() or (@order is some(order) and order.storm_seconds > 0)
+}
+
 // Whether forgetting the line would lose nothing. A stored bucket can be larger than the fleet's
 // until its host's next report, and is shown as full if it has that much in it.
 pub fn Line.is_spare(self, fleet_policy: Policy) -> Bool {

@@ -6,8 +6,8 @@ import server/scenarios { TestClient, anonymous, checkpoint, power_loss, start, 
 import server/two_worlds
 import ./policy { first_policy, Policy }
 import ./scene {
-  id_of, log_in, mailed_code, new_agent, new_engineer, report_body, send_invitation, storm,
-  this_second, tick, try_login, with_server,
+  give_order, id_of, log_in, mailed_code, new_agent, new_engineer, report_body, send_invitation,
+  storm, this_second, tick, try_login, with_server,
 }
 
 with scenarios
@@ -21,6 +21,8 @@ fn set_up(name: Str) -> Customer {
   _ = tick(agent, [("{name}-disk", storm), ("{name}-nic", storm), ("{name}-usb", 0)])
   _ = engineer.post("/hosts/{name}/lines/{name}-nic/release", "")
   _ = engineer.put("/hosts/{name}/lines/{name}-nic/policy", json.encode(first_policy))
+  _ = give_order(engineer, "/hosts/{name}/lines/{name}-nic", "mask")
+  _ = give_order(engineer, "/hosts/{name}/lines/{name}-gpu", "watch", 60)
   _ = anonymous().post("/forgot", json.object().put("name", "nobody@example.com").finish())
   code = mailed_code("{name}-new", () => { _ = send_invitation(lead, "{name}-new") })
   _ = anonymous().get("/reset?code={code}")

@@ -1,8 +1,10 @@
 // Standing orders, as engineers and agents see them.
 import json
-import server/scenarios { Reply, TestClient, power_loss, start, wait }
+import server/scenarios { Reply, TestClient, move_clock, power_loss, start, wait }
+import ./policy { first_policy }
 import ./scene {
-  give_order, log_in, mask_in, new_agent, new_engineer, report_body, this_second, with_server,
+  give_order, id_of, log_in, mask_in, new_agent, new_engineer, report_body, this_second,
+  with_server,
 }
 
 with scenarios
@@ -62,7 +64,7 @@ test "a mask order masks a line that isn't quarantined, until it's lifted" {
     expect given.text_at("order.by") == "ann@example.com"
     expect given.json_at("order.until") == "null" and given.int_at("order.storm_seconds") == 0
     expect agent.repeat() == "nic"
-    expect listed(ann, "/board") == "nic"
+    expect listed(ann, "/board") == "nic" and listed(ann, "/orders") == "nic"
     expect ann.post("{nic}/release", "").status() == 409
 
     power_loss()
@@ -71,7 +73,7 @@ test "a mask order masks a line that isn't quarantined, until it's lifted" {
 
     expect lift(ann, nic) == 204 and lift(ann, nic) == 204
     expect agent.report([]) == ""
-    expect listed(ann, "/board") == ""
+    expect listed(ann, "/board") == "" and listed(ann, "/orders") == ""
   })
 }
 
@@ -110,13 +112,13 @@ test "a watch order releases a line, and counts its storms until it's lifted" {
     expect given.json_at("hold") == "null" and given.int_at("offenses") == 1
     expect given.int_at("level") == 250_000
     expect given.text_at("last_release.by") == "ann@example.com"
-    expect listed(ann, "/board") == ""
+    expect listed(ann, "/board") == "" and listed(ann, "/orders") == "disk"
 
     expect agent.report([("disk", loud)]) == "" and agent.repeat() == ""
     expect agent.report([("disk", 50_000)]) == "" and agent.report([("disk", 49_999)]) == ""
     stormed = ann.get(disk)
     expect stormed.int_at("level") == 1 and stormed.int_at("offenses") == 1
-    expect stormed.int_at("order.storm_seconds") == 2
+    expect stormed.int_at("order.storm_seconds") == 2 and listed(ann, "/board") == "disk"
 
     again = give_order(ann, disk, "watch")
     expect again.int_at("level") == 1 and again.int_at("order.storm_seconds") == 0
@@ -191,6 +193,7 @@ test "an order that's malformed, or isn't an engineer's, changes nothing" {
     }
 
     expect give_order(agent, nic, "mask").status() == 401 and lift(agent, nic) == 401
+    expect agent.get("/orders").status() == 401
     expect ann.get(nic).json_at("order") == order
 
     expect give_order(ann, "/hosts/db2/lines/nic", "mask").status() == 404
@@ -200,5 +203,92 @@ test "an order that's malformed, or isn't an engineer's, changes nothing" {
     reason = "é".repeat(200)
     given = ann.put("{nic}/order", `{"action":"mask","reason":"?"}`.replace("?", reason))
     expect given.status() == 200 and ann.get(nic).text_at("order.reason") == reason
+  })
+}
+
+test "the orders and the board are sorted by host and line, and come in pages" {
+  with_server(() => {
+    lead = log_in("lead")
+    for host in ["db10", "db1"] {
+      var agent = Agent(lead, host)
+      _ = give_order(lead, "/hosts/{host}/lines/b", "mask")
+      _ = give_order(lead, "/hosts/{host}/lines/a", "watch")
+      _ = agent.report([("a", loud), ("idle", 0)])
+    }
+
+    path = each("/orders", "/board")
+    first = lead.get("{path}?limit=3")
+    expect listed(lead, "{path}?limit=3") == "a,b,a" and first.text_at("lines.2.host") == "db10"
+    expect first.json_at("lines.0") == lead.get("/hosts/db1/lines/a").body
+    rest = "{path}?from={first.text_at("next")}"
+    expect listed(lead, rest) == "b" and lead.get(rest).text_at("lines.0.host") == "db10"
+  })
+}
+
+test "an order outlasts its giver and tuning, and goes with its host" {
+  with_server(() => {
+    lead = log_in("lead")
+    ann = new_engineer(lead, "ann")
+    var agent = Agent(lead, "db1")
+    live = lead.stream("/board/events")
+    _ = live.next(2s)
+
+    _ = give_order(ann, disk, "watch")
+    expect live.read_for(2s).size == 1
+    _ = agent.report([("disk", loud)])
+    expect live.read_for(2s).size == 1
+
+    expect lead.delete("/people/{id_of("ann")}").status() == 204
+    expect lead.put("{disk}/policy", json.encode(first_policy)).status() == 200
+    expect lead.delete("{disk}/policy").status() == 204
+    line = lead.get(disk)
+    expect line.text_at("order.by") == "ann@example.com" and line.int_at("order.storm_seconds") == 1
+    expect live.read_for(2s).is_empty()
+
+    expect lead.delete("/hosts/db1").status() == 204
+    expect live.read_for(2s).size == 1
+    expect listed(lead, "/board") == "" and listed(lead, "/orders") == ""
+  })
+}
+
+test "a watcher hears of each order that's given or ends, even off the board" {
+  with_server(() => {
+    lead = log_in("lead")
+    var agent = Agent(lead, "db1")
+    live = lead.stream("/board/events")
+    _ = live.next(2s)
+
+    // The store's clock now stands still for a while, so these two orders are just the same.
+    move_clock(-10s)
+    first = give_order(lead, disk, "watch").body
+    expect live.read_for(2s).size == 1
+    expect give_order(lead, disk, "watch").body == first and live.read_for(2s).size == 1
+
+    expect lift(lead, disk) == 204 and live.read_for(2s).size == 1
+    expect lift(lead, disk) == 204 and live.read_for(10s).is_empty()
+
+    _ = give_order(lead, disk, "watch", 1)
+    _ = give_order(lead, nic, "watch")
+    _ = live.read_for(2s)
+    expect agent.report([]) == "" and live.read_for(2s).size == 1
+    expect lead.delete("/hosts/db1").status() == 204 and live.read_for(2s).size == 1
+  })
+}
+
+test "a watcher hears when a masked line is held or released, and not of further storms" {
+  with_server(() => {
+    lead = log_in("lead")
+    var agent = Agent(lead, "db1")
+    _ = give_order(lead, nic, "mask")
+    _ = give_order(lead, disk, "watch")
+    _ = agent.report([("disk", loud)])
+    live = lead.stream("/board/events")
+    _ = live.next(2s)
+
+    _ = agent.report([("nic", loud)])
+    expect live.read_for(2s).size == 1
+    _ = agent.report([("disk", loud), ("nic", loud)])
+    expect live.read_for(2s).is_empty()
+    expect lead.post("{nic}/release", "").status() == 200 and live.read_for(2s).size == 1
   })
 }

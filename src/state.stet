@@ -20,12 +20,18 @@ pub data Host { added_at: Moment, last_second: Second? = none, last_ignored: Ign
 // A host's name and a line's.
 pub type LineKey = (Text, Text)
 
-// The lines that agents are told to mask, by host.
-pub data LineIndexes { masked: store.Index<Text> }
+// Each of these is by host.
+pub data LineIndexes {
+  masked: store.Index<Text>,
+  on_board: store.Index<Text>,
+  ordered: store.Index<Text>,
+}
 
 pub LineIndexes is store.Indexes<LineKey, Line> {
   fn add_keys(edit self, key: LineKey, line: Line) {
     if line.is_masked() { @masked.add(key.0) }
+    if line.is_on_board() { @on_board.add(key.0) }
+    if line.order is not none { @ordered.add(key.0) }
   }
 }
 
@@ -41,8 +47,11 @@ pub type State {
 
 pub State is store.Tables
 
-// This rises whenever a line joins or leaves the board.
+// This rises whenever a line joins or leaves the board, is held or released, or an order is given
+// or ends.
 pub fn State.board_version(self) -> Int { @versions.get("board") else 0 }
+
+pub fn State.raise_board_version(edit self) { @versions.put("board", @board_version() + 1) }
 
 pub spec fn State.line_count(self, host: Str) -> Int { @lines.count_in(:under(host)) }
 
@@ -106,9 +115,11 @@ pub State is saved_state.Stored {
   fn add_to_change(before: State, edit after: State, edit _tx: Tx) {
     same_board = after.lines.all_changes(before.lines, (_, was, now) => {
       (was?.hold is none) == (now?.hold is none)
+        and (was?.order is none) == (now?.order is none)
+        and (was?.is_on_board() else false) == (now?.is_on_board() else false)
     })
 
-    if not same_board { after.versions.put("board", before.board_version() + 1) }
+    if not same_board { after.raise_board_version() }
   }
 
   // The routes refuse these things themselves. The rules are for the day that one has a bug.
