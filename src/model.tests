@@ -2,7 +2,9 @@
 // After each step, they have to agree on all that agents and engineers are told.
 import json { Json }
 import server/scenarios { TestClient, power_loss, start, wait }
-import ./scene { log_in, mask_in, new_agent, next_second, report_body, this_second, with_server }
+import ./scene {
+  give_order, log_in, mask_in, new_agent, next_second, report_body, this_second, with_server,
+}
 
 with scenarios
 
@@ -13,6 +15,7 @@ table Machine | lag: Int {
 }
 
 type Wire = disk | nic
+type Kind = mask | watch
 type Few = Int where 1 <= it <= 5
 type Raised = Int where 0 <= it <= 12
 
@@ -35,6 +38,8 @@ type Step =
   | tune_fleet(Numbers)
   | tune_line(Machine, Wire, Numbers)
   | untune_line(Machine, Wire)
+  | order(Machine, Wire, Kind, Few?)
+  | lift(Machine, Wire)
   | replace_host(Machine)
   | restart
 
@@ -43,6 +48,7 @@ type Steps = List<Step> where it.size <= 20
 // Times are whole seconds by the service's clock.
 data Held { since: Int, until: Int, quiet_counts: List<Int> = [] }
 data Freed { at: Int, by: Text? }
+data Told { kind: Kind, at: Int, until: Int?, storms: Int = 0 }
 data Skipped { at: Int, count: Int, line: Text }
 
 data ModelLine {
@@ -51,6 +57,7 @@ data ModelLine {
   held: Held? = none,
   freed: Freed? = none,
   own: Numbers? = none,
+  told: Told? = none,
 }
 
 data ModelHost {
@@ -65,6 +72,10 @@ fn ModelLine.count_second(edit self, numbers: Numbers, count: Int, missed: Int, 
   for _ in 0..missed { @level = min(@level + numbers.rate, numbers.capacity) }
   @level = (@level + numbers.rate - count).clamp(0, numbers.capacity)
 
+  // An order is given later in its second than any report arrives.
+  if @told?.until is some(until) and this_second() > until { @told = none }
+  if edit @told is some(told) and @level == 0 { told.storms += 1 }
+
   if edit @held is some(held) {
     if missed > 0 or held.quiet_counts.any(past => past >= numbers.quiet_threshold) {
       held.quiet_counts.clear()
@@ -77,7 +88,7 @@ fn ModelLine.count_second(edit self, numbers: Numbers, count: Int, missed: Int, 
     if second > held.until and held.quiet_counts.size >= numbers.quiet_seconds {
       @free(numbers, none)
     }
-  } else if @level == 0 {
+  } else if @level == 0 and @told?.kind != some(:watch) {
     var seconds = Int(numbers.base_hold_seconds)
     for _ in 0..@offenses { seconds *= 2 }
     now = this_second()
@@ -92,8 +103,16 @@ fn ModelLine.free(edit self, numbers: Numbers, take by: Text?) {
   @freed = Freed { at: this_second(), by }
 }
 
+fn ModelLine.is_masked(self) -> Bool {
+  if @told is some(told) { told.kind is :mask } else { @held is not none }
+}
+
+fn ModelLine.is_on_board(self) -> Bool {
+  @held is not none or (@told is some(told) and (told.kind is :mask or told.storms > 0))
+}
+
 fn ModelHost.mask(self) -> Text {
-  Wire.all.filter(wire => @lines.get(wire)?.held is not none).map(wire => wire.name).join(",")
+  Wire.all.filter(wire => @lines.get(wire)?.is_masked() == true).map(wire => wire.name).join(",")
 }
 
 // The report also names each of `unusable`.
@@ -176,21 +195,27 @@ fn expect_same(shown: Shown, line: ModelLine, fleet: Numbers) {
   ) == line.held.map(held => (held.since, held.until, held.quiet_counts.size))
   expect shown.last_release.map(release => Freed { at: release.at.seconds(), by: release.by })
     == line.freed
+  expect shown.order.map(order => {
+    (order.action, order.at.seconds(), order.until?.seconds(), order.storm_seconds)
+  }) == line.told.map(told => ("{told.kind}", told.at, told.until, told.storms))
 }
 
 fn expect_agreement(person: TestClient, hosts: [ModelHost], fleet: Numbers) {
-  var board = List<Shown>()
+  var board = List<Shown>(), orders = List<Shown>()
   for machine in Machine.all {
     lines = hosts[Int(machine)].lines
     wires = Wire.all.filter(wire => lines.has(wire))
     listed = shown_at(person, "/hosts/{machine.name}/lines")
     expect listed.map(shown => "{shown.host}/{shown.line}")
       == wires.map(wire => "{machine.name}/{wire.name}")
-    for index, wire in wires { expect_same(listed[index], lines[wire], fleet) }
-    board.append(listed.filter(shown => shown.hold is not none))
+    for index, wire in wires {
+      expect_same(listed[index], lines[wire], fleet)
+      if lines[wire].is_on_board() { board.push(listed[index]) }
+      if lines[wire].told is not none { orders.push(listed[index]) }
+    }
   }
 
-  expect shown_at(person, "/board") == board
+  expect shown_at(person, "/board") == board and shown_at(person, "/orders") == orders
   expect skipped_at(person) == hosts.map(host => host.skipped)
 }
 
@@ -258,6 +283,24 @@ test "the server follows a plain model" (first_numbers: Numbers, steps: Steps) {
           expect status == if hosts[Int(machine)].lines.has(wire) { 204 } else { 404 }
           if edit hosts[Int(machine)].lines.get(wire) is some(line) { line.own = none }
         }
+        :order(machine, wire, kind, seconds) => {
+          next_second()
+          wait(400ms)
+          reply = give_order(lead, path_of(machine, wire), kind.name, seconds)
+          expect reply.status() == 200 and reply.body == lead.get(path_of(machine, wire)).body
+          new = ModelLine { level: fleet.capacity }
+          edit line = hosts[Int(machine)].lines.get_or_insert(wire, new)
+          if kind is :watch and line.held is not none {
+            line.free(line.own else fleet, "lead@example.com")
+          }
+
+          line.told = Told { kind, at: this_second(), until: seconds.map(n => this_second() + n) }
+        }
+        :lift(machine, wire) => {
+          status = lead.delete("{path_of(machine, wire)}/order").status()
+          expect status == if hosts[Int(machine)].lines.has(wire) { 204 } else { 404 }
+          if edit hosts[Int(machine)].lines.get(wire) is some(line) { line.told = none }
+        }
         :replace_host(machine) => {
           expect lead.delete("/hosts/{machine.name}").status() == 204
           hosts[Int(machine)] = ModelHost { agent: new_agent(lead, machine.name) }
@@ -271,6 +314,9 @@ test "the server follows a plain model" (first_numbers: Numbers, steps: Steps) {
       expect_agreement(lead, hosts, fleet)
     }
 
-    expect shown_at(lead, "/board").is_empty()
+    // Only an order with no end keeps a line on the board now.
+    expect shown_at(lead, "/board").all(shown => {
+      shown.hold is none and shown.order is some(order) and order.until is none
+    })
   })
 }

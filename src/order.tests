@@ -1,9 +1,10 @@
 // Standing orders, as engineers and agents see them.
 import json
+import tasks
 import server/scenarios { Reply, TestClient, move_clock, power_loss, start, wait }
 import ./policy { first_policy }
 import ./scene {
-  give_order, id_of, log_in, mask_in, new_agent, new_engineer, report_body, this_second,
+  give_order, id_of, log_in, mask_in, new_agent, new_engineer, report_body, this_second, tick,
   with_server,
 }
 
@@ -290,5 +291,41 @@ test "a watcher hears when a masked line is held or released, and not of further
     _ = agent.report([("disk", loud), ("nic", loud)])
     expect live.read_for(2s).is_empty()
     expect lead.post("{nic}/release", "").status() == 200 and live.read_for(2s).size == 1
+  })
+}
+
+test "when two orders and a storm arrive at once, the order that stands is obeyed" {
+  with_server(() => {
+    lead = log_in("lead")
+    ann = new_engineer(lead, "ann")
+    var agent = Agent(lead, "db1")
+    body = report_body(this_second() - 31, [("nic", loud)])
+    statuses = simulate(only: [], () => tasks.map_index(3, i => match i {
+      0 => give_order(ann, nic, "watch").status()
+      1 => give_order(lead, nic, "mask").status()
+      else => agent.client.post("/reports", body).status()
+    }))
+
+    expect statuses == [200, 200, 200]
+    line = ann.get(nic)
+    if line.text_at("order.by") == "ann@example.com" {
+      expect line.text_at("order.action") == "watch" and line.json_at("hold") == "null"
+      expect agent.report([("nic", loud)]) == "" and listed(ann, "/board") == "nic"
+    } else {
+      expect line.text_at("order.action") == "mask" and agent.report([]) == "nic"
+    }
+  })
+}
+
+test "whatever fails, an order that was accepted is obeyed, and none is half given" {
+  with_server(() => {
+    lead = log_in("lead")
+    var agent = Agent(lead, "db1")
+    _ = agent.report([("disk", loud)])
+    given = simulate(() => give_order(lead, disk, "watch"))
+
+    stands = lead.get(disk).json_at("order") != "null"
+    if given.end is :status(200) { expect stands }
+    expect tick(agent.client, []) == if stands { "" } else { "disk" }
   })
 }

@@ -3,7 +3,7 @@
 import json { Json }
 import server/scenarios { TestClient }
 import ./policy { first_policy, Policy }
-import ./scene { log_in, mask_in, new_agent, report_body, this_second, with_server }
+import ./scene { give_order, log_in, mask_in, new_agent, report_body, this_second, with_server }
 
 with scenarios
 
@@ -27,6 +27,7 @@ table Load | count: Int {
   storming | 5000
 }
 
+type Kind = mask | watch
 type Capacity = Int where 999 <= it <= 1001
 type Counts = List<(Wire, Load)> where it.size <= 4
 
@@ -36,6 +37,8 @@ type Step =
   | release(Wire)
   | tune(Wire)
   | untune(Wire)
+  | order(Wire, Kind)
+  | lift(Wire)
   | resize_fleet(Capacity)
 
 fn with_capacity(capacity: Capacity) -> Policy {
@@ -43,7 +46,14 @@ fn with_capacity(capacity: Capacity) -> Policy {
 }
 
 // A line's own policy has a capacity of 1,000.
-data Kept { level: Int, offenses: Int = 0, is_held: Bool = false, is_tuned: Bool = false }
+data Kept {
+  level: Int,
+  offenses: Int = 0,
+  is_held: Bool = false,
+  is_tuned: Bool = false,
+  told: Kind? = none,
+}
+
 data Model { capacity: Int = 1000, lines: Map<Wire, Kept> = Map() }
 
 fn Kept.capacity(self, fleet: Int) -> Int {
@@ -55,6 +65,7 @@ fn Model.spares(self) -> List<Wire> {
     @lines.get(wire) is some(line)
       and line.offenses == 0
       and not line.is_tuned
+      and line.told is none
       and min(line.level, @capacity) == @capacity
   })
 }
@@ -83,7 +94,7 @@ fn Model.report(edit self, counts: Map<Wire, Load>) -> List<Text> {
     capacity = line.capacity(@capacity)
     count = counts.get(wire)?.count else 0
     line.level = (min(line.level, capacity) + 1 - count).clamp(0, capacity)
-    if line.level == 0 and not line.is_held {
+    if line.level == 0 and not line.is_held and line.told != some(:watch) {
       line.is_held = true
       line.offenses += 1
     }
@@ -93,7 +104,11 @@ fn Model.report(edit self, counts: Map<Wire, Load>) -> List<Text> {
 }
 
 fn Model.mask(self) -> Text {
-  Wire.all.filter(wire => @lines.get(wire)?.is_held == true).map(wire => wire.label).join(",")
+  masked = Wire.all.filter(wire => {
+    @lines.get(wire) is some(line) and (line.is_held or line.told == some(:mask))
+  })
+
+  masked.map(wire => wire.label).join(",")
 }
 
 data Shown is Json { line: Text, level: Int, offenses: Int, own_policy: Policy? }
@@ -166,6 +181,24 @@ test "a nearly full host keeps the lines that a plain model does" (steps: [Step;
         :untune(wire) => {
           _ = lead.delete("{path_of(wire)}/policy")
           if edit model.lines.get(wire) is some(line) { line.is_tuned = false }
+        }
+        :order(wire, kind) => {
+          var spares = model.spares()
+          is_kept = model.admit(wire, model.capacity, edit spares)
+          if edit model.lines.get(wire) is some(line) {
+            line.told = kind
+            if kind is :watch and line.is_held {
+              line.is_held = false
+              line.level = line.capacity(model.capacity)
+            }
+          }
+
+          expect give_order(lead, path_of(wire), kind.name).status()
+            == if is_kept { 200 } else { 409 }
+        }
+        :lift(wire) => {
+          _ = lead.delete("{path_of(wire)}/order")
+          if edit model.lines.get(wire) is some(line) { line.told = none }
         }
         :resize_fleet(capacity) => {
           _ = lead.put("/policy", json.encode(with_capacity(capacity)))
