@@ -150,10 +150,11 @@ fn set_order(edit state: State, host: Str, line: Str, order: Order) -> Line {
 
 fn lift_order(caller: SignedIn<Text>, request: Request, host: Str, line: Str) -> Response {
   database.write(request, caller, (state, tx) => {
+    engineer = tx.members.get(tx.user_id) else fail error.forbidden()
     found = error.found(state.lines.get((host, line)))
     if found.order is not none {
       state.lines.put((host, line), found.without_order())
-      tx.log_after_commit("lifted the order on line {line} of {host}, for {tx.user_id}")
+      tx.log_after_commit("lifted the order on line {line} of {host}, for {engineer.id}")
     }
 
     http.empty(204)

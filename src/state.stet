@@ -5,6 +5,7 @@ import server/saved_state { Tx }
 import server/store
 import ./bucket { Count }
 import ./line { Hold, Line, max_offenses }
+import ./order { Order }
 import ./policy { first_policy, Policy }
 import ./quiet { QuietRun, Second }
 
@@ -207,6 +208,25 @@ pub State is saved_state.Stored {
     kept_only_spares_go = tx.keeps_rule("only a spare line is forgotten", only_spares_go)
     proved require kept_only_spares_go
 
+    // An order is given or lifted by a person. Otherwise only a report touches it, to count a storm
+    // or because its time has passed. It never goes with its line while the host is there.
+    orders_stand = lines.all_changes(before.lines, ((host, _), was, now) => {
+      if was?.order == now?.order { return true }
+      line = now else return not hosts.has(host)
+      if line.order is some(given) and is_given_now(given, tx) { return true }
+      order = was?.order else return false
+      if second_reported(before, after, host) is none { return by_person and line.order is none }
+      match line.order {
+        some(next) => next.storm_seconds == order.storm_seconds + 1
+          and next == Order { ..order, storm_seconds: next.storm_seconds }
+        none => order.until is some(end) and tx.now >= end
+      }
+    })
+
+    kept_orders_stand =
+      tx.keeps_rule("only a person gives an order, or cuts it short", orders_stand)
+    proved require kept_orders_stand
+
     same_tuning = policy == before.policy
       and lines.all_changes(before.lines, (_, was, now) => was?.own_policy == now?.own_policy)
     tx.guard_rule("only a person tunes a policy", same_tuning or by_person)
@@ -249,6 +269,12 @@ fn second_reported(before: State, after: State, host: Str) -> Second? {
 fn is_released_by_hand(line: Line, tx: Tx) -> Bool {
   person = tx.members.get(tx.user_id) else return false
   line.last_release is some(release) and release.at == tx.now and release.by == some(person.name)
+}
+
+// Whether the person who makes this very change gives the order.
+fn is_given_now(order: Order, tx: Tx) -> Bool {
+  person = tx.members.get(tx.user_id) else return false
+  order.by == person.name and order.at == tx.now and order.storm_seconds == 0
 }
 
 // Whether `earlier` covers all of the quiet period that ends with `second`, but for that second.

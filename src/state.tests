@@ -167,6 +167,50 @@ test "a hold fits its offense" {
   expect broken_by_ann(free, state => state.lines.remove(disk)) == rule
 }
 
+const anns_order = Order { action: :mask, reason: "broken", by: "ann", at: now }
+
+fn ordered(order: Order, line: Line = Line.new(first_policy)) -> Line {
+  line.with_order(first_policy, order)
+}
+
+test "only a person gives an order, under their own name" {
+  rule = "only a person gives an order, or cuts it short"
+  free = Line.new(first_policy)
+  expect broken_by_ann(free, state => state.lines.put(disk, ordered(anns_order))) is none
+  expect broken_by(state => state.lines.put(disk, ordered(anns_order, held_since(130)))) == rule
+  for forged in [
+    Order { ..anns_order, by: "bo" },
+    Order { ..anns_order, at: now - 1s },
+    Order { ..anns_order, storm_seconds: 1 },
+  ] {
+    expect broken_by_ann(free, state => state.lines.put(disk, ordered(forged))) == rule
+  }
+}
+
+test "an order stands until it's lifted, or a report finds that its time has passed" {
+  rule = "only a person gives an order, or cuts it short"
+  until = each(none, some(now + 1ms), some(now))
+  order = Order { ..anns_order, at: now - 9s, until, storm_seconds: 3 }
+  (line, lifted) = (ordered(order), Line.new(first_policy))
+  expect broken_by_ann(line, state => state.lines.put(disk, lifted)) is none
+  expect broken_by_report(line, lifted) == if until == some(now) { none } else { some(rule) }
+  expect broken_by_forgetting(line) == rule
+  agent = saved_state.fake_tx("key:other", now)
+  expect first_broken(agent, line, state => state.lines.put(disk, lifted)) == rule
+
+  // A report can count one more storm, and do nothing else to it.
+  expect broken_by_report(line, ordered(Order { ..order, storm_seconds: 4 })) is none
+  expect broken_by_report(line, ordered(Order { ..order, storm_seconds: 4 }), second: 139) == rule
+  for next in [
+    Order { ..order, storm_seconds: 0 },
+    Order { ..order, storm_seconds: 5 },
+    Order { ..order, storm_seconds: 4, action: :watch },
+    Order { ..order, storm_seconds: 4, until: now - 1s },
+  ] {
+    expect broken_by_report(line, ordered(next)) == rule
+  }
+}
+
 test "only a person tunes a policy" {
   rule = "only a person tunes a policy"
   expect broken_by(state => { state.policy.rate = 1 }) == rule
