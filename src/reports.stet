@@ -302,7 +302,13 @@ fn step_lines(edit state: State, edit tx: Tx, host: Str, report: Report, missed:
 fn masked_lines(state: State, host: Str) -> List<Text> {
   claim every name: Text { result.has(name) == must_mask(state, (host, name)) }
 
-  state.lines.all_with_key(it => it.masked, host).keys().map(key => key.1)
+  // Every masked line is on the board. An index of their own would slow a large storm's report.
+  var names = List<Text>()
+  for entry in state.lines.all_with_key(it => it.on_board, host) {
+    if entry.value().is_masked() { names.push(entry.key().1) }
+  }
+
+  names
 }
 
 // How many seconds went unreported between a host's last report and this one. Returns none if this

@@ -21,16 +21,11 @@ pub data Host { added_at: Moment, last_second: Second? = none, last_ignored: Ign
 // A host's name and a line's.
 pub type LineKey = (Text, Text)
 
-// Each of these is by host.
-pub data LineIndexes {
-  masked: store.Index<Text>,
-  on_board: store.Index<Text>,
-  ordered: store.Index<Text>,
-}
+// The lines that are on the board, and those that have an order, each by host.
+pub data LineIndexes { on_board: store.Index<Text>, ordered: store.Index<Text> }
 
 pub LineIndexes is store.Indexes<LineKey, Line> {
   fn add_keys(edit self, key: LineKey, line: Line) {
-    if line.is_masked() { @masked.add(key.0) }
     if line.is_on_board() { @on_board.add(key.0) }
     if line.order is not none { @ordered.add(key.0) }
   }
