@@ -11,7 +11,9 @@ import ./state { database, Host, Ignored }
 pub fn add_routes(edit router: http.Router<Text>) {
   router.read("GET /hosts", list)
   router.write("POST /hosts", add)
-  router.write("DELETE /hosts/:host", remove)
+
+  // On a slow machine, forgetting 10,000 lines with orders can pass the usual limit of a second.
+  router.with(http.Options { cpu: 3s }, group => group.write("DELETE /hosts/:host", remove))
 }
 
 data NewHost is Json { name: HostName }

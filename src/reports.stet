@@ -18,8 +18,10 @@ import ./state { database, Ignored, LineKey, State }
 const max_skew_seconds = 60
 
 pub fn add_routes(edit router: http.Router<Text>) {
-  // The body has room for as many lines as a host may have, each with the longest name.
-  options = http.Options { caller_kinds: ["team_key"], max_body: 2_000_000 }
+  // The body has room for as many lines as a host may have, each with the longest name. If they
+  // all storm under orders with the longest reason, saving them takes about 0.3 s. A slower machine
+  // could pass the usual limit of a second, and refusing the report would leave the host unguarded.
+  options = http.Options { caller_kinds: ["team_key"], max_body: 2_000_000, cpu: 3s }
   router.with(options, group => group.write("POST /reports", receive))
 }
 

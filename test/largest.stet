@@ -1,5 +1,6 @@
 // Runs the built server with the largest report that it allows: 10,000 lines with the longest
-// names, all storming at once, and each taking the place of a spare line.
+// names, all storming at once, and each taking the place of a spare line. Then each line gets an
+// order with the longest reason, and storms again.
 import exec
 import json { Json }
 import settings
@@ -10,6 +11,7 @@ data Session is Json { token: Text }
 data NewKey is Json { key: Text }
 data Report is Json { second: Int, counts: Map<Text, Int> }
 data Answer is Json { counted: Bool, mask: List<Text>, ignored: List<Text> }
+data NewOrder is Json { action: Text, reason: Text }
 data Row is Json { line: Text }
 data Board is Json { lines: List<Row>, next: Text? }
 
@@ -52,10 +54,10 @@ fn idle_lines(second: Int) -> Report {
   Report { second, counts: Map.of(names, name => (name, 0)) }
 }
 
-fn board_size(person: web.Client) -> Int {
+fn list_size(person: web.Client, list: Str) -> Int {
   var size = 0, from = ""
   loop {
-    page = person.get_json<Board>("/board?limit=1000&from={from}")
+    page = person.get_json<Board>("/{list}?limit=1000&from={from}")
     size += page.lines.size
     from = page.next else return size
   }
@@ -85,12 +87,33 @@ fn main() {
   // The holds are really on the disk.
   _ = exec.stop(server, :kill, 0s)
   server = start()
-  check(board_size(lead) == max_lines, "a hold was lost")
+  check(list_size(lead, "board") == max_lines, "a hold was lost")
   later =
     agent.post_json<Answer>("/reports", json.encode(Report { second: now + 1, counts: Map() }))
   check(later.counted and later.mask == answer.mask, "a line was unmasked early")
 
+  for index, name in answer.mask {
+    order = NewOrder {
+      action: if index % 2 == 0 { "mask" } else { "watch" },
+      reason: "🔥".repeat(200),
+    }
+
+    request = web.Request { method: "PUT", body: :json(json.encode(order)) }
+    _ = lead.request("/hosts/db1/lines/{name}/order", request)
+  }
+
+  again = json.encode(storm(max(Clock.now().seconds(), now + 2), max_lines))
+  sent_again_at = Clock.monotonic()
+  ordered = agent.post_json<Answer>("/reports", again)
+
+  // This takes about 0.3 s under --thorough, and three times that without it.
+  check(Clock.monotonic() - sent_again_at < 2s, "counting every order's storm took over 2 seconds")
+  check(ordered.counted and ordered.mask.size == max_lines / 2, "an order wasn't obeyed")
+  check(list_size(lead, "orders") == max_lines, "an order isn't listed")
+  check(list_size(lead, "board") == max_lines, "a watched line's storm isn't on the board")
+
   _ = lead.request("/hosts/db1", web.Request { method: "DELETE" })
-  check(board_size(lead) == 0, "a removed host's line is on the board")
+  check(list_size(lead, "board") == 0, "a removed host's line is on the board")
+  check(list_size(lead, "orders") == 0, "a removed host's order is listed")
   check(exec.stop(server, :term, 10s) is :exited(0), "the server didn't stop cleanly")
 }
