@@ -49,6 +49,11 @@ pub fn Line.is_watched(self) -> Bool { @order?.action == some(:watch) }
 
 // Nothing stops a watched line's storms, so they stay in view until its order is replaced or ends.
 pub fn Line.is_on_board(self) -> Bool {
+  claim result == match @order {
+    some(order) => order.action is :mask or order.storm_seconds > 0
+    none => @hold is not none
+  }
+
   @is_masked() or (@order is some(order) and order.storm_seconds > 0)
 }
 
@@ -125,6 +130,9 @@ pub fn Line.after_report(self, policy: Policy, sample: Sample, missed: Size, now
     result.order is none
   }
 
+  // **No storm goes unseen.** A watched line that drains its bucket goes on the board, and stays.
+  claim if is_watched and (sample.count >= tokens or @is_on_board()) { result.is_on_board() }
+
   // The bucket carries over to the next second, unless the line is released.
   claim result.bucket.capacity == policy.capacity
   claim if @hold is none or result.hold is not none {
@@ -179,6 +187,16 @@ pub fn Line.released_by_hand(self, policy: Policy, engineer: Str, now: Moment) -
 
 // A new order replaces the old one whole. Watching a held line is a release by hand.
 pub fn Line.with_order(self, policy: Policy, take order: Order) -> Line {
+  claim result.order == some(old order)
+  claim result.offenses == @offenses and result.own_policy == @own_policy
+  claim if (old order).action is :watch and @hold is not none {
+    result.hold is none
+      and result.bucket.level == policy.capacity
+      and result.last_release == some(Release { at: (old order).at, by: (old order).by })
+  } else {
+    result.hold == @hold and result.bucket == @bucket and result.last_release == @last_release
+  }
+
   if order.action is :watch and @released_by_hand(policy, order.by, order.at) is some(freed) {
     return Line { ..freed, order }
   }

@@ -131,6 +131,16 @@ fn take_report(edit state: State, edit tx: Tx, host: Str, report: Report) -> Ans
     every name: Text { result.mask.has(name) == must_mask(state, (host, name)) }
   }
 
+  // **An order is obeyed until its time has passed,** whatever the report says.
+  claim if succeeds {
+    every name: Text {
+      if before.lines.row((host, name))?.order is some(order)
+          and not (result.counted and order.until is some(end) and time >= end) {
+        result.mask.has(name) == (order.action is :mask)
+      }
+    }
+  }
+
   now = tx.now.seconds()
   if (report.second - now).abs() > max_skew_seconds {
     fail error.new(
@@ -307,6 +317,11 @@ fn masked_lines(state: State, host: Str) -> List<Text> {
   // Every masked line is on the board. An index of their own would slow a large storm's report.
   var names = List<Text>()
   for entry in state.lines.all_with_key(it => it.on_board, host) {
+    invariant every name: Text {
+      names.has(name)
+        == (must_mask(state, (host, name)) and _rest.rows_left().get((host, name)) is none)
+    }
+
     if entry.value().is_masked() { names.push(entry.key().1) }
   }
 
