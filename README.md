@@ -3,7 +3,8 @@
 An HTTP service that stops a faulty device from flooding a processor. Each host's agent reports its
 interrupt counts every second, and is told which lines to mask. A line that drains its token bucket
 is quarantined, for twice as long at each repeat, and is released once it has served its hold and
-gone quiet. Engineers watch a live board, release lines by hand and tune the rates.
+gone quiet. Engineers watch a live board, release lines by hand and tune the rates. They can also
+give a standing order, to keep a line masked or to watch it without masking.
 
 ## Running it
 
@@ -37,6 +38,20 @@ In another shell, add a host, report a storm as its agent, and release the line:
     curl -X POST $desk/hosts/db1/lines/nvme0q1/release -H "$lead"
     curl $desk/people -H "$lead" --json '{"name":"ann@example.com"}'    # mails Ann her link
 
+Keep a broken device masked for good, and watch the host's only disk for a day without masking it:
+
+    curl -X PUT $desk/hosts/db1/lines/eth0/order -H "$lead" --json '{"action":"mask","reason":"dead NIC"}'
+    curl -X PUT $desk/hosts/db1/lines/nvme0q1/order -H "$lead" \
+      --json '{"action":"watch","reason":"the only disk","seconds":86400}'
+
+    sleep 1
+    curl $desk/reports -H "Authorization: Bearer $key" \
+      --json '{"second":'$(date +%s)',"counts":{"nvme0q1":900000}}'
+    # {"counted":true,"mask":["eth0"],"ignored":[],"last_second":1799332801}
+
+    curl $desk/orders -H "$lead"    # both lines, and the disk's order has "storm_seconds":1
+    curl -X DELETE $desk/hosts/db1/lines/eth0/order -H "$lead"    # once the NIC is replaced
+
 ## Routes
 Send a session's token or an agent's key as a bearer token. A lead can do all that an engineer can.
 Lists of people, hosts and lines take `?limit=`, and `?from=` with the last page's `next`.
@@ -44,12 +59,14 @@ Lists of people, hosts and lines take `?limit=`, and `?from=` with the last page
 | Who | Route | What it does |
 |-|-|-|
 | Agent | `POST /reports` | Takes `{second, counts}`, and answers `{counted, mask, ignored, last_second}` |
-| Engineer | `GET /board` | Lists the quarantined lines |
-| | `GET /board/events` | Sends the server-sent event `changed` when a line joins or leaves the board |
+| Engineer | `GET /board` | Lists the lines that are quarantined, have a `mask` order, or have stormed under a `watch` order |
+| | `GET /board/events` | Sends the server-sent event `changed` when a line joins or leaves the board, is quarantined or released, or an order is given or ends |
+| | `GET /orders` | Lists the lines that have an order |
 | | `GET /hosts`, `GET /hosts/:host/lines`, `GET /hosts/:host/lines/:line` | Shows hosts and their lines |
 | | `POST /hosts/:host/lines/:line/release` | Releases a line now, whatever is left of its hold |
 | | `GET /policy`, `PUT /policy` | Shows or replaces the fleet's policy |
 | | `PUT`, `DELETE /hosts/:host/lines/:line/policy` | Gives a line its own policy, or takes it away |
+| | `PUT`, `DELETE /hosts/:host/lines/:line/order` | Gives a line the order `{action, reason, seconds}`, or lifts it |
 | | `POST /logout` | Ends the session |
 | Lead | `POST /hosts`, `DELETE /hosts/:host` | Adds `{name}`, or removes a host |
 | | `GET`, `POST /hosts/:host/keys`, `DELETE /hosts/:host/keys/:id` | Lists, makes and revokes keys. A key is shown once. Ten minutes after logging in, making one takes `{password}` |
@@ -70,9 +87,23 @@ to 2^63 - 1.
 
 **A full host** has 10,000 lines. Each new line then takes the place of a spare one, the first by the
 byte order of their names, which is forgotten, and is new if it's reported again. A line is spare if,
-when the request arrives, it has never been quarantined, has no policy of its own and is shown with a
-full bucket. One that the report names is never spare, even with a count of 0. Tuning a new line makes
-room in the same way, and gets 409 if no line is spare.
+when the request arrives, it has never been quarantined, has no order or policy of its own and is shown
+with a full bucket. One that the report names is never spare, even with a count of 0. Tuning a new line
+or giving it an order makes room in the same way, and gets 409 if no line is spare.
+
+**An order** has an `action`, a `reason` of 1 to 200 characters and, if it's to end by itself, `seconds`
+from 1 to a billion. It replaces the line's old order whole, and adds a line that hasn't been reported.
+- `mask` puts the line in every answer's `mask`. Its bucket, holds and offenses go on as usual, and a
+  release ends only the quarantine.
+- `watch` keeps the line from being quarantined, so it's never masked, and draining its bucket is no
+  offense. If it's quarantined when the order is given, that's a release by hand. Once it storms, it's on
+  the board. Give the order again to acknowledge that, and take it off.
+
+A line is shown with `order`, which is null or `{action, reason, by, at, until, storm_seconds}`.
+`storm_seconds` is how many counted reports have drained its bucket since the order was given. An order
+with an `until` ends with its host's first counted report to arrive at or after that time, which no
+longer obeys it. Ending or lifting an order changes nothing else, so a hold runs on. An order outlasts
+restarts, tuning and its giver's removal, and goes with its host.
 
 **A host** is shown with `last_ignored`, which is null until one of its reports ignores a line. Then
 it's `{at, count, line}` for the latest such report: when it arrived by the service's clock, how many
@@ -106,8 +137,13 @@ leaves none. A first offense gets the base hold. A second is quiet if it has few
 **Proved of one line,** for every count and policy:
 - A bucket's level stays between zero and its capacity. It gains the rate in each second, reported or
   not, and loses one for each interrupt. Counting a second can't overflow.
-- A second's count quarantines a free line exactly when it drains the bucket, and never if it's under
-  the line's rate.
+- A second's count quarantines a free line exactly when it drains the bucket and the line isn't watched,
+  and never if it's under the line's rate. A watched line is never in quarantine.
+- A second's count ends an order exactly when its time has come. Otherwise it only adds one to
+  `storm_seconds`, if it drains the bucket. A watched line then belongs on the board, and no later count
+  takes it off while the order stands.
+- Giving an order leaves a line's bucket, hold, offenses and policy alone, except that watching a
+  quarantined line releases it, with a full bucket, in the giver's name.
 - The hold is the base hold times two to the power of the repeat count, capped at the ceiling.
 - A second's count releases a line only once its hold has passed, and every second of the quiet
   period was reported and under the threshold. The hold is served in the host's own seconds too,
@@ -132,14 +168,16 @@ leaves none. A first offense gets the base hold. A second is quiet if it has few
   order in which new lines are added and spare ones forgotten.
 - If it ignores a line, its host's `last_ignored` records that, and otherwise stays as it was. Showing
   it to engineers is only tested.
-- `mask` has all of the host's quarantined lines, and no others.
+- `mask` has all of the host's quarantined lines and those with a `mask` order, and no others. It has
+  every `mask` line and no `watch` line, unless this report is the one that ends the order.
 
 These proofs begin once the report has been read and its key's host found, and end before the answer
 is written as JSON. Those three jobs are only tested. The store can still refuse a report, as when its
 disk is full.
 
-**Proved of tuning a line,** once its host has been found: it's only refused if the line is new, the host
-is full and no line is spare. No other line changes, unless it's spare and the host is left full.
+**Proved of tuning a line or giving it an order,** once the request has been read and its host found:
+it's only refused if the line is new, the host is full and no line is spare. No other line changes,
+unless it's spare and the host is left full.
 
 **Proved of every route,** and also checked at every change:
 - A hold's start and end never move. A line leaves quarantine early only by the removal of its host,
@@ -151,7 +189,10 @@ is full and no line is spare. No other line changes, unless it's spare and the h
   repeat count rises by one then, and otherwise stays as it is until the host is removed.
 - A released line starts with a full bucket, of its own capacity.
 - A host has at most 10,000 lines. Until the host is removed, a line is only forgotten if it has no
-  hold, no offense, no policy of its own and a full bucket.
+  hold, no offense, no order, no policy of its own and a full bucket.
+- An order is only given by a person, under their own name. Until its host is removed, only a person
+  replaces or lifts it, and a report only adds one to its `storm_seconds`, or ends it once its time has
+  come. That a person's tuning or release by hand doesn't lift it is only tested.
 
 The proofs about reports and routes take the store's library on trust.
 
@@ -159,8 +200,9 @@ The proofs about reports and routes take the store's library on trust.
 policies, and only leads add or remove hosts.
 
 **Only tested:** who may use each route, invitations, password links, revoking keys, that the fleet's
-tuning and a release by hand are accepted, which lines the board lists and its other fields, the live
-events, and that holds survive crashes and disk faults. So is that neither a stranger nor another
-host's agent can tell from a reply that a line is held, or that someone was invited. src/model.tests
-compares the whole server with a plain model, and src/spare_model.tests does that for a host that's
-nearly full.
+tuning and a release by hand are accepted, which orders are well formed and that `until` is `seconds`
+later, that lifting an order changes nothing else, which lines the board and `/orders` list and their
+other fields, the live events, and that holds and orders survive crashes and disk faults. So is that
+neither a stranger nor another host's agent can tell from a reply that a line is held, or that someone
+was invited. src/model.tests compares the whole server with a plain model, and src/spare_model.tests
+does that for a host that's nearly full.
