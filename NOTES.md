@@ -1,7 +1,10 @@
 # Notes
 
 ## Open questions
-None.
+- Should replacing a device end its line's hold, or its order? The ticket has the line start over like a
+  new one, which has neither, but it doesn't name rules 4, 5 and 11 to 13, which keep both. So both stay
+  for now. The new device is masked until the old hold is served or an engineer releases the line, and
+  until any `mask` order ends.
 
 ## Rules that must always hold
 1. A bucket's level never goes below zero or above its capacity.
@@ -9,10 +12,10 @@ None.
    A report that's sent twice counts once, unless the service's clock is set back in between. A line
    that can't be added doesn't keep the others from being counted.
 3. A line's hold is the base hold times two to the power of its repeat count, capped at the ceiling,
-   however often it has offended.
+   however often it has offended. The count is of the holds that began since the line was last replaced.
 4. Unless an engineer releases it by hand, a line is released only when its hold has passed and it
    has stayed under its quiet threshold for the whole quiet period. Then it is released.
-5. A report for a line that's already quarantined never shortens its hold.
+5. A report for a line that's already quarantined never shortens its hold, even if it replaces the line.
 6. An agent's key reports for its own host and does nothing else, and a revoked key does nothing.
 7. An agent is told to mask all of its host's quarantined lines and those with a `mask` order, and no
    others.
@@ -22,10 +25,12 @@ None.
 10. A new line with a usable name is guarded whenever its host has room or a spare line, and no host has
     more than 10,000 lines.
 11. While an order stands, its agent is always told to mask a `mask` line, and never a `watch` line,
-    whatever is reported, tuned or released.
+    whatever is reported, replaced, tuned or released.
 12. Only an engineer gives an order. It stands until an engineer lifts or replaces it, its time has
     passed, or its host is removed.
 13. A watched line's storm is on the board until its order is replaced or ends.
+14. The first hold that begins after a line is replaced is as long as a first offense's.
+15. `replaced` changes only the lines that it names, on the agent's own host.
 
 ## Other rules
 - A release by hand works at once, records who did it, and keeps the repeat count.
@@ -73,3 +78,9 @@ None.
   report ends it, but can't forget the line as a spare one.
 - `changed` is also sent when a line with a `mask` order is quarantined or released, though it stays on
   the board. It isn't sent for further storms of a line that's on the board.
+- A line that's replaced during a hold keeps the hold and its quiet seconds, and is shown with 0
+  offenses. If the new device storms during that hold, it's no offense, like any other storm in a hold.
+- Replacing a line leaves its order whole, with the `storm_seconds` that the old device ran up.
+- Replacing a line doesn't in itself send `changed`, since the line neither joins nor leaves the board.
+- A report names a line by listing it in `replaced` too, so it can't forget a line that it replaces. A
+  later report can, and `replaced_at` goes with the line.
