@@ -4,47 +4,13 @@ import tasks
 import server/scenarios { Reply, TestClient, move_clock, power_loss, start, wait }
 import ./policy { first_policy }
 import ./scene {
-  give_order, id_of, log_in, mask_in, new_agent, new_engineer, report_body, this_second, tick,
-  with_server,
+  Agent, give_order, hold_length, id_of, listed, log_in, moment_at, new_agent, new_engineer,
+  report_body, this_second, tick, with_server,
 }
 
 with scenarios
 
 const loud = 900_000
-
-// An agent whose first report is for 30 seconds ago, and each later one for the next second.
-data Agent { client: TestClient, next_second: Int, last_body: Text = "" }
-
-fn Agent.new(lead: TestClient, host: Str) -> Agent {
-  Agent { client: new_agent(lead, host), next_second: this_second() - 30 }
-}
-
-// Returns the lines to mask, with commas between them.
-fn Agent.report(edit self, counts: [(Str, Int)]) -> Text {
-  @last_body = report_body(@next_second, counts)
-  @next_second += 1
-  reply = @client.post("/reports", @last_body)
-  expect reply.json_at("counted") == "true"
-  mask_in(reply)
-}
-
-fn Agent.repeat(self) -> Text {
-  reply = @client.post("/reports", @last_body)
-  expect reply.json_at("counted") == "false"
-  mask_in(reply)
-}
-
-// The names of the lines in a list, with commas between them.
-fn listed(person: TestClient, path: Str) -> Text {
-  page = person.get(path)
-  List.filled_by(page.int_at("lines.size"), i => page.text_at("lines.{i}.line")).join(",")
-}
-
-fn moment_at(reply: Reply, field: Str) -> Moment { json.decode<Moment>(reply.json_at(field)) }
-
-fn hold_length(line: Reply) -> Duration {
-  moment_at(line, "hold.until") - moment_at(line, "hold.since")
-}
 
 fn lift(person: TestClient, path: Str) -> Int { person.delete("{path}/order").status() }
 

@@ -105,3 +105,37 @@ pub fn give_order(person: TestClient, path: Str, action: Str, seconds: Int? = no
   if seconds is some(length) { fields = fields.put("seconds", length) }
   person.put("{path}/order", fields.finish())
 }
+
+// An agent whose first report is for 30 seconds ago, and each later one for the next second.
+pub data Agent { client: TestClient, next_second: Int, last_body: Text = "" }
+
+pub fn Agent.new(lead: TestClient, host: Str) -> Agent {
+  Agent { client: new_agent(lead, host), next_second: this_second() - 30 }
+}
+
+// Returns the lines to mask, with commas between them.
+pub fn Agent.report(edit self, counts: [(Str, Int)]) -> Text {
+  @last_body = report_body(@next_second, counts)
+  @next_second += 1
+  reply = @client.post("/reports", @last_body)
+  expect reply.json_at("counted") == "true"
+  mask_in(reply)
+}
+
+pub fn Agent.repeat(self) -> Text {
+  reply = @client.post("/reports", @last_body)
+  expect reply.json_at("counted") == "false"
+  mask_in(reply)
+}
+
+// The names of the lines in a list, with commas between them.
+pub fn listed(person: TestClient, path: Str) -> Text {
+  page = person.get(path)
+  List.filled_by(page.int_at("lines.size"), i => page.text_at("lines.{i}.line")).join(",")
+}
+
+pub fn moment_at(reply: Reply, field: Str) -> Moment { json.decode<Moment>(reply.json_at(field)) }
+
+pub fn hold_length(line: Reply) -> Duration {
+  moment_at(line, "hold.until") - moment_at(line, "hold.since")
+}
