@@ -34,6 +34,7 @@ pub data LineView {
   last_release: ReleaseView?,
   own_policy: Policy?,
   order: Order?,
+  replaced_at: Moment?,
 }
 
 pub LineView is Json { writes_null = true }
@@ -61,6 +62,7 @@ pub fn view(key: LineKey, line: Line, fleet_policy: Policy) -> LineView {
     last_release: line.last_release.map(release => ReleaseView { at: release.at, by: release.by }),
     own_policy: line.own_policy,
     order: line.order,
+    replaced_at: line.replaced_at,
   }
 }
 

@@ -22,11 +22,12 @@ pub const max_offenses = 1 << 56
 
 pub type Line {
   pub readonly bucket: Bucket,
-  pub readonly offenses: Size = 0,  // how often it has been quarantined, including now
+  pub readonly offenses: Size = 0,  // the holds that began since it was added or replaced
   pub readonly hold: Hold? = none,
   pub readonly last_release: Release? = none,
   pub own_policy: Policy? = none,  // replaces the fleet's
   pub readonly order: Order? = none,
+  pub readonly replaced_at: Moment? = none,  // when the latest report that replaced it arrived
 }
   // **A watched line is never quarantined.**
   claim @hold is none or @order?.action != some(:watch)
@@ -65,6 +66,18 @@ pub fn Line.is_spare(self, fleet_policy: Policy) -> Bool {
     and @own_policy is none
     and @order is none
     and @bucket.level >= fleet_policy.capacity
+}
+
+// The line once its device has been swapped. Its record starts over, but a hold and an order stay,
+// since an agent's word isn't enough to end either.
+pub fn Line.replaced(self, policy: Policy, now: Moment) -> Line {
+  Line {
+    ..self,
+    bucket: Bucket.full(policy.capacity),
+    offenses: 0,
+    last_release: none,
+    replaced_at: now,
+  }
 }
 
 // The line after one more second of its host's. `missed` is the number of seconds just before that

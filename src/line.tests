@@ -11,10 +11,12 @@ const small = Policy {
 }
 
 // Reports one count for each second, and draws the line after each: # if it's held, and . if not.
-fn timeline(counts: [Count]) -> Text {
+// The line is replaced just before each of the seconds in `swaps` is counted.
+fn timeline(counts: [Count], swaps: List<Int> = []) -> Text {
   var line = Line.new(small), drawn = ""
   for index, count in counts {
     second = Second(index)
+    if swaps.has(second) { line = line.replaced(small, Moment.from_seconds(second)) }
     line = line.after_report(small, Sample { second, count }, 0, Moment.from_seconds(second))
     drawn.push(if line.is_held() { '#' } else { '.' })
   }
@@ -39,6 +41,16 @@ test "each offense doubles the hold, up to the ceiling" {
   var counts = List<Count>()
   for hold in [4, 8, 10] { counts.extend([30] + List.filled(hold, Count(0))) }
   expect timeline(counts) == "####.########.##########."
+}
+
+test "a replaced line has a full bucket, and its holds start again from the base" {
+  expect timeline([29, 29], swaps: [1]) == ".."
+  expect timeline([30, 0, 0, 0, 0, 30, 0, 0, 0, 0], swaps: [5]) == "####.####."
+}
+
+test "a line that's replaced during a hold serves just that hold, and the next is a first one" {
+  counts: List<Count> = [30, 0, 0, 0, 0, 30, 0, 0, 0, 0, 0, 0, 0, 0, 30, 0, 0, 0, 0]
+  expect timeline(counts, swaps: [each(6..=14)]) == "####.########.####."
 }
 
 test "a line with the largest repeat count is still quarantined, for the ceiling" {

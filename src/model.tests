@@ -170,6 +170,7 @@ data Shown is Json {
   last_release: ShownRelease?,
   own_policy: Numbers?,
   order: ShownOrder?,
+  replaced_at: Moment?,
 }
 
 data ShownIgnored is Json { at: Moment, count: Int, line: Text }
