@@ -10,4 +10,6 @@ limits src/main.stet
   only src/people may use server/members.allowed_by_app
   // The stored rules can't see a count, so only the code that's proved to pass the true one may.
   only src/reports may use src/line.Line.after_report
+  // Nor can they see which lines a report says were replaced.
+  only src/reports may use src/line.Line.replaced
   nobody may use server/saved_state.Tx.skip_proof

@@ -27,7 +27,11 @@ pub fn add_routes(edit router: http.Router<Text>) {
 
 // A line that's left out raised no interrupts. Any name is read, so that one which can't be used
 // doesn't leave the host's other lines unguarded.
-data Report is Json { second: Second, counts: Map<Text, Count> }
+data Report is Json {
+  second: Second,
+  counts: Map<Text, Count>,
+  replaced: List<Text>? = none,  // the lines whose devices have been swapped
+}
 
 // `mask` is every line of the host's that's to be masked, so a lost answer does no lasting harm.
 // `ignored` is the report's new lines that couldn't be added. `last_second` is that of the host's
@@ -156,6 +160,8 @@ fn take_report(edit state: State, edit tx: Tx, host: Str, report: Report) -> Ans
     return Answer { counted: false, mask: masked_lines(state, host), ignored: [], last_second }
   }
 
+  // This comes first, so that a line which the report adds is passed over.
+  if report.replaced is some(names) { replace_lines(edit state, host, Set.of(names), tx.now) }
   ignored = add_new_lines(edit state, host, report)
   row.last_second = report.second
   if ignored.first() is some(first) {
@@ -190,6 +196,13 @@ spec fn stepped(
 ) -> Line {
   sample = Sample { second: report.second, count: report.counts.get(name) else 0 }
   line.after_report(line.own_policy else fleet_policy, sample, missed, now)
+}
+
+fn replace_lines(edit state: State, host: Str, names: Set<Text>, now: Moment) {
+  for name in names {
+    line = state.lines.get((host, name)) else continue
+    state.lines.put((host, name), line.replaced(line.policy(state.policy), now))
+  }
 }
 
 // Adds lines in the report's order while there's room or a spare line, and returns those that it

@@ -72,10 +72,12 @@ pub const storm = 300_000
 
 pub fn this_second() -> Int { checkpoint().at / 1000 }
 
-pub fn report_body(second: Int, counts: [(Str, Int)]) -> Text {
+pub fn report_body(second: Int, counts: [(Str, Int)], replaced: List<Text> = []) -> Text {
   var fields = json.object()
   for (line, count) in counts { fields = fields.put(line, count) }
-  json.object().put("second", second).object("counts", fields).finish()
+  var body = json.object().put("second", second).object("counts", fields)
+  if not replaced.is_empty() { body = body.put("replaced", replaced) }
+  body.finish()
 }
 
 pub fn next_second() { wait(Duration.from_ms(1100 - checkpoint().at % 1000)) }
@@ -114,8 +116,8 @@ pub fn Agent.new(lead: TestClient, host: Str) -> Agent {
 }
 
 // Returns the lines to mask, with commas between them.
-pub fn Agent.report(edit self, counts: [(Str, Int)]) -> Text {
-  @last_body = report_body(@next_second, counts)
+pub fn Agent.report(edit self, counts: [(Str, Int)], replaced: List<Text> = []) -> Text {
+  @last_body = report_body(@next_second, counts, replaced)
   @next_second += 1
   reply = @client.post("/reports", @last_body)
   expect reply.json_at("counted") == "true"

@@ -175,19 +175,19 @@ pub State is saved_state.Stored {
     proved require kept_starts_full
 
     // A hold begins in a report that leaves the bucket empty, for as long as the repeat count says.
-    // Nothing else moves that count, or forgets it while the host is there.
+    // Nothing else moves that count, or forgets it while the host is there, but a report that
+    // replaces the line, which starts it again from 0.
     holds_fit = lines.all_changes(before.lines, ((host, _), was, now) => {
       repeats = was?.offenses else 0
       line = now else return repeats == 0 or not hosts.has(host)
-      hold = line.hold else return line.offenses == repeats
-      if was?.hold is not none { return line.offenses == repeats }
-      seconds = (line.own_policy else policy).hold_seconds(repeats)
-      second = second_reported(before, after, host) else return false
-      line.bucket.level == 0
-        and line.offenses == min(repeats + 1, max_offenses)
-        and hold.since == tx.now
-        and hold.until == tx.now + Duration.from_seconds(seconds)
-        and hold.host_until == Moment.from_seconds(second + seconds)
+      second = second_reported(before, after, host)
+
+      // Two reports can arrive at one moment, so if `replaced_at` was now already, either may hold.
+      may_be_kept = line.replaced_at == was?.replaced_at
+      may_be_replaced = line.replaced_at == some(tx.now) and was is not none and second is not none
+      was_held = was?.hold is not none
+      (may_be_kept and follows_from(repeats, was_held, line, policy, second, tx.now))
+        or (may_be_replaced and follows_from(0, was_held, line, policy, second, tx.now))
     })
 
     kept_holds_fit = tx.keeps_rule("a hold fits its offense", holds_fit)
@@ -258,6 +258,26 @@ pub State is saved_state.Stored {
 fn second_reported(before: State, after: State, host: Str) -> Second? {
   second = try after.hosts.get(host)?.last_second
   if before.hosts.get(host)?.last_second == some(second) { none } else { second }
+}
+
+// Whether `line` still has `repeats` offenses, or has one more and the hold that's due for it.
+fn follows_from(
+  repeats: Size,
+  was_held: Bool,
+  line: Line,
+  fleet_policy: Policy,
+  reported: Second?,
+  now: Moment,
+) -> Bool {
+  hold = line.hold else return line.offenses == repeats
+  if was_held { return line.offenses == repeats }
+  seconds = (line.own_policy else fleet_policy).hold_seconds(repeats)
+  second = reported else return false
+  line.bucket.level == 0
+    and line.offenses == min(repeats + 1, max_offenses)
+    and hold.since == now
+    and hold.until == now + Duration.from_seconds(seconds)
+    and hold.host_until == Moment.from_seconds(second + seconds)
 }
 
 // Whether this very change records that the person who makes it released the line.

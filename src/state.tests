@@ -167,6 +167,36 @@ test "a hold fits its offense" {
   expect broken_by_ann(free, state => state.lines.remove(disk)) == rule
 }
 
+test "only a report replaces a line, and its repeat count then starts again" {
+  rule = "a hold fits its offense"
+  free = by_hand(held_since(100), "ann", now)
+  fresh = free.replaced(first_policy, now)
+  expect broken_by_report(free, fresh) is none
+  expect broken_by_report(free, reported(fresh, [140], 1_000_000)) is none
+
+  // It isn't reported, is backdated, is of a line that's new, or is forgotten.
+  expect broken_by_report(free, fresh, second: 139) == rule
+  expect broken_by_report(free, free.replaced(first_policy, now - 1s)) == rule
+  expect broken_by_ann(free, state => {
+    _ = state.hosts.update("db1", host => { host.last_second = 140 })
+    state.lines.put(("db1", "nic"), fresh)
+  }) == rule
+
+  expect broken_by_report(fresh, Line.new(first_policy)) == rule
+
+  // The old device's offense still counts.
+  again = reported(free, [140], 1_000_000)
+  expect broken_by_report(free, reported(again.replaced(first_policy, now), [140], 1_000_000))
+    == rule
+}
+
+test "replacing a line doesn't end its hold" {
+  held = held_since(130)
+  expect broken_by_report(held, held.replaced(first_policy, now)) is none
+  expect broken_by_report(held, Line.new(first_policy).replaced(first_policy, now))
+    == "a hold is only cut short by hand"
+}
+
 const anns_order = Order { action: :mask, reason: "broken", by: "ann", at: now }
 
 fn ordered(order: Order, line: Line = Line.new(first_policy)) -> Line {

@@ -1,0 +1,139 @@
+// Reports that say a line's device has been swapped, as engineers and agents see them.
+import json
+import server/scenarios { Reply, TestClient, power_loss, start }
+import ./policy { first_policy, Policy }
+import ./scene {
+  Agent, hold_length, listed, log_in, moment_at, new_engineer, next_second, report_body,
+  this_second, with_server,
+}
+
+with scenarios
+
+const loud = 900_000
+const nic = "/hosts/db1/lines/nic"
+
+// Gives db1's `nic` some offenses, and leaves it free.
+fn offend(edit agent: Agent, person: TestClient, times: Int) {
+  for _ in 0..times {
+    expect agent.report([("nic", loud)]) == "nic"
+    expect person.post("{nic}/release", "").status() == 200
+  }
+}
+
+test "a replaced line starts over, and its next hold is a first offense's" {
+  with_server(() => {
+    lead = log_in("lead")
+    ann = new_engineer(lead, "ann")
+    var agent = Agent(lead, "db1")
+    offend(edit agent, ann, 7)
+    expect ann.get(nic).int_at("offenses") == 7 and ann.get(nic).json_at("replaced_at") == "null"
+
+    next_second()
+    expect agent.report([], ["nic"]) == ""
+    fresh = ann.get(nic)
+    expect fresh.int_at("offenses") == 0 and fresh.int_at("level") == 250_000
+    expect fresh.json_at("last_release") == "null"
+    expect moment_at(fresh, "replaced_at").seconds() == this_second()
+
+    next_second()
+    expect agent.report([("nic", loud)]) == "nic"
+    held = ann.get(nic)
+    expect held.int_at("offenses") == 1 and hold_length(held) == 30s
+    expect held.json_at("replaced_at") == fresh.json_at("replaced_at")
+  })
+}
+
+test "only the line that's named gets a full bucket, before its count applies" {
+  with_server(() => {
+    lead = log_in("lead")
+    var agent = Agent(lead, "db2")
+    (a, b) = ("/hosts/db2/lines/a", "/hosts/db2/lines/b")
+    _ = agent.report([("a", 290_000), ("b", 290_000)])
+    expect lead.get(a).int_at("level") == 10_000 and lead.get(b).int_at("level") == 10_000
+
+    expect agent.report([("a", 100_000), ("b", 100_000)], ["a"]) == "b"
+    expect lead.get(a).int_at("level") == 200_000 and lead.get(b).json_at("replaced_at") == "null"
+  })
+}
+
+test "the report that replaces a line can quarantine it, and its repeat replaces nothing" {
+  with_server(() => {
+    lead = log_in("lead")
+    ann = new_engineer(lead, "ann")
+    var agent = Agent(lead, "db1")
+    offend(edit agent, ann, 1)
+    expect agent.report([("nic", loud)], ["nic"]) == "nic"
+    held = ann.get(nic)
+    expect held.int_at("offenses") == 1 and hold_length(held) == 30s
+
+    expect ann.post("{nic}/release", "").status() == 200
+    next_second()
+    expect agent.repeat() == ""
+    line = ann.get(nic)
+    expect line.int_at("offenses") == 1 and line.text_at("last_release.by") == "ann@example.com"
+    expect moment_at(line, "replaced_at") == moment_at(held, "replaced_at")
+
+    power_loss()
+    start([])
+    expect ann.get(nic).body == line.body
+  })
+}
+
+test "a replaced line keeps its own policy, and its bucket is full by that" {
+  with_server(() => {
+    lead = log_in("lead")
+    ann = new_engineer(lead, "ann")
+    var agent = Agent(lead, "db1")
+    own = json.encode(Policy { ..first_policy, rate: 10, capacity: 100 })
+    expect ann.put("{nic}/policy", own).status() == 200
+    _ = agent.report([("nic", 100)])
+    expect ann.get(nic).int_at("level") == 10
+
+    _ = agent.report([("nic", 30)], ["nic"])
+    line = ann.get(nic)
+    expect line.int_at("level") == 80 and line.int_at("capacity") == 100
+    expect line.json_at("own_policy") == own
+  })
+}
+
+test "a name that the host doesn't have is passed over, and one that's listed twice counts once" {
+  with_server(() => {
+    lead = log_in("lead")
+    var other = Agent(lead, "db1"), agent = Agent(lead, "db5")
+    offend(edit other, lead, 1)
+    others_line = lead.get(nic).body
+
+    x = "/hosts/db5/lines/x"
+    names: List<Text> = ["x", "nic", "a/b", "", "a".repeat(100_000)]
+    body = report_body(agent.next_second - 1, [("x", 290_000)], names)
+    reply = agent.client.post("/reports", body)
+    expect reply.json_at("counted") == "true" and reply.json_at("ignored") == "[]"
+    expect listed(lead, "/hosts/db5/lines") == "x" and lead.get(nic).body == others_line
+    expect lead.get(x).int_at("level") == 10_000 and lead.get(x).json_at("replaced_at") == "null"
+
+    _ = agent.report([], ["x", "x"])
+    expect lead.get(x).int_at("level") == 250_000 and lead.get(x).json_at("replaced_at") != "null"
+  })
+}
+
+// Sends a report with no counts, whose `replaced` is this JSON.
+fn send_replaced(agent: Agent, replaced: Str) -> Reply {
+  body = "\{\"second\":{agent.next_second},\"counts\":\{},\"replaced\":{replaced}}"
+  agent.client.post("/reports", body)
+}
+
+test "`replaced` may be null or empty, and otherwise has to be a list of strings" {
+  with_server(() => {
+    lead = log_in("lead")
+    var agent = Agent(lead, "db6")
+    x = "/hosts/db6/lines/x"
+    _ = agent.report([("x", 290_000)])
+    for bad in [`"x"`, `["x",7]`, `["x",null]`, `[["x"]]`, `{"x":1}`, `{}`, `""`, `0`, `false`] {
+      expect send_replaced(agent, bad).status() == 400
+    }
+
+    expect lead.get(x).int_at("level") == 10_000
+    expect send_replaced(agent, each("null", "[]")).json_at("counted") == "true"
+    expect lead.get(x).int_at("level") == 60_000 and lead.get(x).json_at("replaced_at") == "null"
+  })
+}
