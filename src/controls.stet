@@ -84,7 +84,7 @@ fn make_room_for(edit state: State, host: Str, line: Str) {
 spec fn has_no_place(before: State, after: State, host: Str, line: Str) -> Bool {
   before.lines.row((host, line)) is none
     and after.line_count(host) >= 10_000
-    and every name: Text { not after.can_spare((host, name), Map()) }
+    and every name: Text { not after.can_spare((host, name), Set()) }
 }
 
 // **Other lines are left alone,** unless they're spare and the host is full.
@@ -94,7 +94,7 @@ spec fn leaves_other_lines(before: State, after: State, host: Str, line: Str) ->
       or after.lines.row(key) == before.lines.row(key)
       or (key.0 == host
         and after.lines.row(key) is none
-        and before.can_spare(key, Map())
+        and before.can_spare(key, Set())
         and after.line_count(host) >= 10_000)
   }
 }

@@ -129,6 +129,28 @@ test "the report that ends an order can't forget its line, but the next one can"
   })
 }
 
+test "the report that replaces a line can't forget it, but the next one can" {
+  set_time_limit(120s)
+  with_server(() => {
+    lead = log_in("lead")
+    agent = new_agent(lead, "db1")
+    now = this_second()
+    var counts = ten_thousand()
+    for index in 0..2 { counts[index].1 = loud }
+    _ = send(agent, now - 30, counts)
+    expect lead.post("/hosts/db1/lines/v0001/release", "").status() == 200
+
+    // One is held, one has offended and one was spare.
+    names: List<Text> = ["v0000", "v0001", "v0002"]
+    reply = agent.post("/reports", report_body(now - 29, [("x", 1)], names))
+    expect reply.body == answer(true, ["v0000"], [], now - 29)
+    expect lines_of(lead, "db1").first_items(4) == names + ["v0004"]
+
+    expect mask_in(send(agent, now - 28, [("y", 1), ("z", 1)])) == "v0000"
+    expect lines_of(lead, "db1").first_items(2) == ["v0000", "v0004"]
+  })
+}
+
 test "new lines are added in the report's order, until no line is spare" {
   set_time_limit(120s)
   with_server(() => {

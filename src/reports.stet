@@ -33,6 +33,14 @@ data Report is Json {
   replaced: List<Text>? = none,  // the lines whose devices have been swapped
 }
 
+// The lines that the report counts or replaces. It can't forget any of them as a spare one.
+fn Report.names(self) -> Set<Text> {
+  var names = Set<Text>()
+  for name, _ in @counts { names.add(name) }
+  if @replaced is some(replaced) { names.extend(replaced) }
+  names
+}
+
 // `mask` is every line of the host's that's to be masked, so a lost answer does no lasting harm.
 // `ignored` is the report's new lines that couldn't be added. `last_second` is that of the host's
 // last counted report, from which an agent whose clock was set back can go on.
@@ -68,7 +76,7 @@ fn take_report(edit state: State, edit tx: Tx, host: Str, report: Report) -> Ans
       if state.lines.row((host, name)) is some(next) {
         found is some(line) and next == stepped(line, name, before.policy, report, missed, time)
       } else {
-        found is none or before.can_spare((host, name), report.counts)
+        found is none or before.can_spare((host, name), report.names())
       }
     }
   } else {
@@ -91,7 +99,7 @@ fn take_report(edit state: State, edit tx: Tx, host: Str, report: Report) -> Ans
   // **A line with a usable name is never ignored while another could make room for it.**
   claim if succeeds and result.ignored.any(name => is_line_name(name)) {
     every name: Text {
-      if before.can_spare((host, name), report.counts) { state.lines.row((host, name)) is none }
+      if before.can_spare((host, name), report.names()) { state.lines.row((host, name)) is none }
     }
   }
 
@@ -213,7 +221,7 @@ fn add_new_lines(edit state: State, host: Str, report: Report) -> List<Text> {
     if key.0 == host {
       state.lines.row(key) == line_before(before, key, report, result)
         or (state.lines.row(key) is none
-          and before.can_spare(key, report.counts)
+          and before.can_spare(key, report.names())
           and state.line_count(host) >= 10_000)
     } else {
       state.lines.row(key) == before.lines.row(key)
@@ -227,7 +235,7 @@ fn add_new_lines(edit state: State, host: Str, report: Report) -> List<Text> {
 
   claim if result.any(name => is_line_name(name)) {
     every name: Text {
-      if before.can_spare((host, name), report.counts) { state.lines.row((host, name)) is none }
+      if before.can_spare((host, name), report.names()) { state.lines.row((host, name)) is none }
     }
   }
 
@@ -241,7 +249,10 @@ fn add_new_lines(edit state: State, host: Str, report: Report) -> List<Text> {
 
   unknown = unknown_lines(state, host, report)
   usable = unknown.filter(name => is_line_name(name))
-  room = state.make_room(host, usable.size, report.counts)
+
+  // Most reports add nothing, and needn't have their names gathered.
+  if usable.is_empty() { return unknown }
+  room = state.make_room(host, usable.size, report.names())
   insert_lines(edit state, host, usable.first_items(room))
   unknown.filter(name => not state.lines.has((host, name)))
 }

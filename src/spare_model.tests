@@ -30,9 +30,10 @@ table Load | count: Int {
 type Kind = mask | watch
 type Capacity = Int where 999 <= it <= 1001
 type Counts = List<(Wire, Load)> where it.size <= 4
+type Swaps = List<Wire> where it.size <= 3
 
 type Step =
-  | report(Counts, has_unusable: Bool)
+  | report(Counts, Swaps, has_unusable: Bool)
   | repeat(Wire)
   | release(Wire)
   | tune(Wire)
@@ -64,6 +65,7 @@ fn Model.spares(self) -> List<Wire> {
   Wire.all.filter(wire => {
     @lines.get(wire) is some(line)
       and line.offenses == 0
+      and not line.is_held
       and not line.is_tuned
       and line.told is none
       and min(line.level, @capacity) == @capacity
@@ -83,8 +85,15 @@ fn Model.admit(edit self, wire: Wire, level: Int, edit spares: List<Wire>) -> Bo
 }
 
 // Returns the lines that are ignored.
-fn Model.report(edit self, counts: Map<Wire, Load>) -> List<Text> {
-  var spares = @spares().filter(wire => not counts.has(wire)), ignored = List<Text>()
+fn Model.report(edit self, counts: Map<Wire, Load>, swaps: Swaps) -> List<Text> {
+  var spares = @spares().filter(wire => not counts.has(wire) and not swaps.has(wire))
+  for wire in swaps {
+    edit line = @lines.get(wire) else continue
+    line.offenses = 0
+    line.level = line.capacity(@capacity)
+  }
+
+  var ignored = List<Text>()
   for wire, _ in counts {
     if not @admit(wire, @capacity, edit spares) { ignored.push(wire.label) }
   }
@@ -130,8 +139,8 @@ fn path_of(wire: Wire) -> Text { "/hosts/db1/lines/{wire.label.percent_encode()}
 
 // This leaves one place, and the next report has two new lines.
 const opening: List<Step> = [
-  :report([(:two, :idle), (:ten, :idle), (:spaced, :idle)], false),
-  :report([(:last, :idle), (:upper, :idle)], false),
+  :report([(:two, :idle), (:ten, :idle), (:spaced, :idle)], [], false),
+  :report([(:last, :idle), (:upper, :idle)], [], false),
 ]
 
 // Filling the host is slow, so there are few runs, and each has to be a long one.
@@ -147,17 +156,18 @@ test "a nearly full host keeps the lines that a plain model does" (steps: [Step;
 
     for step in opening + copy steps[..] {
       match step {
-        :report(loads, has_unusable) => {
+        :report(loads, swaps, has_unusable) => {
           second += 1
           counts = Map.of_pairs(loads)
           var named = counts.map((wire, load) => (wire.label, load.count))
-          var ignored = model.report(counts)
+          var ignored = model.report(counts, swaps)
           if has_unusable {
             named.insert(0, ("a/b", 5000))
             ignored.insert(0, "a/b")
           }
 
-          reply = agent.post("/reports", report_body(second, named))
+          replaced: List<Text> = swaps.map(wire => wire.label)
+          reply = agent.post("/reports", report_body(second, named, replaced))
           expect reply.json_at("ignored") == json.encode(ignored) and mask_in(reply) == model.mask()
         }
         :repeat(wire) => {

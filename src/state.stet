@@ -3,7 +3,6 @@ import json { Json }
 import server/api_keys
 import server/saved_state { Tx }
 import server/store
-import ./bucket { Count }
 import ./line { Hold, Line, max_offenses }
 import ./order { Order }
 import ./policy { first_policy, Policy }
@@ -51,9 +50,9 @@ pub fn State.raise_board_version(edit self) { @versions.put("board", @board_vers
 
 pub spec fn State.line_count(self, host: Str) -> Int { @lines.count_in(:under(host)) }
 
-// Whether the line has never been quarantined, has no order or policy of its own and is shown with
-// a full bucket, and isn't one that a report names.
-pub spec fn State.can_spare(self, key: LineKey, named: Map<Text, Count>) -> Bool {
+// Whether the line has no hold, offense, order or policy of its own and is shown with a full
+// bucket, and isn't one that a report names.
+pub spec fn State.can_spare(self, key: LineKey, named: Set<Text>) -> Bool {
   @lines.row(key) is some(line)
     and line.hold is none
     and line.offenses == 0
@@ -65,7 +64,7 @@ pub spec fn State.can_spare(self, key: LineKey, named: Map<Text, Count>) -> Bool
 
 // Forgets the host's spare lines, in the order of their names, until it has room for `wanted` more
 // or none is left. It keeps those that are `named` by a report. Returns how many more now fit.
-pub fn State.make_room(edit self, host: Str, wanted: Size, named: Map<Text, Count> = Map()) -> Int {
+pub fn State.make_room(edit self, host: Str, wanted: Size, named: Set<Text> = Set()) -> Int {
   claim result == 10_000 - @line_count(host)
   claim every key: LineKey {
     @lines.row(key) == (old self).lines.row(key)
