@@ -30,6 +30,7 @@ data Numbers is Json {
 
 type Step =
   | report(Machine, Raised?, Raised?)
+  | swap(Machine, Wire, Raised?, Raised?)
   | calm(Machine, Few)
   | misname(Machine, Few)
   | repeat(Machine)
@@ -58,6 +59,7 @@ data ModelLine {
   freed: Freed? = none,
   own: Numbers? = none,
   told: Told? = none,
+  swapped_at: Int? = none,
 }
 
 data ModelHost {
@@ -122,15 +124,28 @@ fn ModelHost.report(
   fleet: Numbers,
   counts: Map<Wire, Int>,
   unusable: List<Text> = [],
+  swapped: Wire? = none,
 ) {
   next_second()
   second = this_second() - machine.lag
   named = counts.map((wire, n) => (wire.name[..], n)) + unusable.map(name => (name[..], 99))
-  reply = @agent.post("/reports", report_body(second, named))
+  replaced: List<Text> = if swapped is some(wire) { [wire.name] } else { [] }
+  reply = @agent.post("/reports", report_body(second, named, replaced))
 
   expect reply.json_at("ignored") == json.encode(unusable)
   if unusable.first() is some(line) {
     @skipped = Skipped { at: this_second(), count: unusable.size, line }
+  }
+
+  // It's like a new line, but for its policy and what NOTES.md says that no report may end.
+  if swapped is some(wire) and @lines.get(wire) is some(was) {
+    @lines[wire] = ModelLine {
+      level: (was.own else fleet).capacity,
+      held: was.held,
+      own: was.own,
+      told: was.told,
+      swapped_at: this_second(),
+    }
   }
 
   for wire, _ in counts {
@@ -191,6 +206,7 @@ fn expect_same(shown: Shown, line: ModelLine, fleet: Numbers) {
   capacity = (line.own else fleet).capacity
   expect shown.capacity == capacity and shown.level == min(line.level, capacity)
   expect shown.offenses == line.offenses and shown.own_policy == line.own
+  expect shown.replaced_at?.seconds() == line.swapped_at
   expect shown.hold.map(
     hold => (hold.since.seconds(), hold.until.seconds(), hold.quiet_for_seconds)
   ) == line.held.map(held => (held.since, held.until, held.quiet_counts.size))
@@ -220,6 +236,13 @@ fn expect_agreement(person: TestClient, hosts: [ModelHost], fleet: Numbers) {
   expect skipped_at(person) == hosts.map(host => host.skipped)
 }
 
+fn counts_of(disk: Raised?, nic: Raised?) -> Map<Wire, Int> {
+  var counts = Map<Wire, Int>()
+  if disk is some(count) { counts[:disk] = count }
+  if nic is some(count) { counts[:nic] = count }
+  counts
+}
+
 fn path_of(machine: Machine, wire: Wire) -> Text { "/hosts/{machine.name}/lines/{wire.name}" }
 
 // Each run begins with a storm on both hosts, and ends with enough calm to release every line.
@@ -237,10 +260,10 @@ test "the server follows a plain model" (first_numbers: Numbers, steps: Steps) {
     for step in opening + steps + ending {
       match step {
         :report(machine, disk, nic) => {
-          var counts = Map<Wire, Int>()
-          if disk is some(count) { counts[:disk] = count }
-          if nic is some(count) { counts[:nic] = count }
-          hosts[Int(machine)].report(machine, fleet, counts)
+          hosts[Int(machine)].report(machine, fleet, counts_of(disk, nic))
+        }
+        :swap(machine, wire, disk, nic) => {
+          hosts[Int(machine)].report(machine, fleet, counts_of(disk, nic), swapped: wire)
         }
         :calm(machine, seconds) => for _ in 0..seconds {
           hosts[Int(machine)].report(machine, fleet, Map())
@@ -252,7 +275,7 @@ test "the server follows a plain model" (first_numbers: Numbers, steps: Steps) {
         :repeat(machine) => if hosts[Int(machine)].last_second is some(last) {
           host = hosts[Int(machine)]
           if this_second() - last < 60 {
-            body = report_body(last, [("disk", 99), ("usb", 99), ("a/b", 99)])
+            body = report_body(last, [("disk", 99), ("usb", 99), ("a/b", 99)], ["disk", "nic"])
             reply = host.agent.post("/reports", body)
             expect reply.json_at("counted") == "false" and mask_in(reply) == host.mask()
             expect reply.int_at("last_second") == last

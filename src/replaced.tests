@@ -1,10 +1,11 @@
 // Reports that say a line's device has been swapped, as engineers and agents see them.
 import json
-import server/scenarios { Reply, TestClient, power_loss, start }
+import tasks
+import server/scenarios { Reply, TestClient, move_clock, power_loss, start }
 import ./policy { first_policy, Policy }
 import ./scene {
-  Agent, hold_length, listed, log_in, moment_at, new_engineer, next_second, report_body,
-  this_second, with_server,
+  Agent, give_order, hold_length, listed, log_in, mask_in, moment_at, new_engineer, next_second,
+  report_body, seconds_to_release, this_second, tick, with_server,
 }
 
 with scenarios
@@ -135,5 +136,109 @@ test "`replaced` may be null or empty, and otherwise has to be a list of strings
     expect lead.get(x).int_at("level") == 10_000
     expect send_replaced(agent, each("null", "[]")).json_at("counted") == "true"
     expect lead.get(x).int_at("level") == 60_000 and lead.get(x).json_at("replaced_at") == "null"
+  })
+}
+
+test "a line that's replaced during a hold serves it, and its next hold is a first offense's" {
+  with_server(() => {
+    lead = log_in("lead")
+    var agent = Agent(lead, "db1")
+    offend(edit agent, lead, 1)
+    expect tick(agent.client, [("nic", loud)]) == "nic"
+    for _ in 0..55 { _ = tick(agent.client, []) }
+    held = lead.get(nic)
+
+    // A storm during the hold is no offense, and only starts the quiet period again.
+    (count, quiet_for, left) = each((0, 56, 5), (loud, 0, 10))
+    next_second()
+    body = report_body(this_second(), [("nic", count)], ["nic"])
+    expect mask_in(agent.client.post("/reports", body)) == "nic"
+    line = lead.get(nic)
+    expect line.json_at("hold.until") == held.json_at("hold.until") and hold_length(line) == 60s
+    expect line.int_at("hold.quiet_for_seconds") == quiet_for and listed(lead, "/board") == "nic"
+    expect line.int_at("offenses") == 0 and line.json_at("last_release") == "null"
+    expect line.int_at("level") == max(250_000 - count, 0)
+
+    expect seconds_to_release(agent.client) == left
+    expect tick(agent.client, [("nic", loud)]) == "nic"
+    expect lead.get(nic).int_at("offenses") == 1 and hold_length(lead.get(nic)) == 30s
+  })
+}
+
+test "a replaced line keeps its order and its place on the board, and no event is sent" {
+  with_server(() => {
+    lead = log_in("lead")
+    var agent = Agent(lead, "db1")
+    (action, mask) = each(("mask", "nic"), ("watch", ""))
+    _ = give_order(lead, nic, action)
+    _ = agent.report([("nic", loud)])
+    order = lead.get(nic).json_at("order")
+    live = lead.stream("/board/events")
+    _ = live.next(2s)
+
+    expect agent.report([], ["nic"]) == mask and live.read_for(2s).is_empty()
+    line = lead.get(nic)
+    expect line.json_at("order") == order and line.int_at("level") == 250_000
+    expect listed(lead, "/board") == "nic" and listed(lead, "/orders") == "nic"
+
+    expect agent.report([("nic", loud)], ["nic"]) == mask
+    expect lead.get(nic).int_at("order.storm_seconds") == 2
+  })
+}
+
+test "reports that arrive at the very moment of a replacement are counted as usual" {
+  with_server(() => {
+    lead = log_in("lead")
+    var agent = Agent(lead, "db1")
+    offend(edit agent, lead, 1)
+
+    move_clock(-10s)  // The store's clock now stands still for a while.
+    _ = agent.report([], ["nic"])
+    at = lead.get(nic).json_at("replaced_at")
+    offend(edit agent, lead, 2)
+    expect lead.get(nic).int_at("offenses") == 2
+
+    expect agent.report([("nic", loud)], ["nic"]) == "nic"
+    line = lead.get(nic)
+    expect line.json_at("replaced_at") == at and hold_length(line) == 30s
+  })
+}
+
+test "when copies of a replacement and a release arrive at once, the line is replaced once" {
+  with_server(() => {
+    lead = log_in("lead")
+    var agent = Agent(lead, "db1")
+    offend(edit agent, lead, 2)
+    _ = agent.report([("nic", loud)])
+    body = report_body(agent.next_second, [("nic", loud)], ["nic"])
+    replies = simulate(only: [], () => tasks.map_index(3, i => match i {
+      0 => lead.post("{nic}/release", "")
+      else => agent.client.post("/reports", body)
+    }))
+
+    expect replies.all(reply => reply.status() == 200)
+    expect replies[1..].count(reply => reply.json_at("counted") == "true") == 1
+    line = lead.get(nic)
+    if replies[0].json_at("replaced_at") == "null" {
+      expect line.int_at("offenses") == 1 and hold_length(line) == 30s
+    } else {
+      expect line.int_at("offenses") == 0 and line.json_at("hold") == "null"
+    }
+  })
+}
+
+test "whatever fails, a line is replaced exactly when its report is counted" {
+  with_server(() => {
+    lead = log_in("lead")
+    var agent = Agent(lead, "db1")
+    offend(edit agent, lead, 2)
+    body = report_body(this_second(), [("nic", loud)], ["nic"])
+    first = simulate(() => agent.client.post("/reports", body))
+
+    is_replaced = lead.get(nic).json_at("replaced_at") != "null"
+    if first.end is :status(200) { expect is_replaced }
+    retry = agent.client.post("/reports", body)
+    expect retry.json_at("counted") == "{not is_replaced}" and mask_in(retry) == "nic"
+    expect lead.get(nic).int_at("offenses") == 1 and hold_length(lead.get(nic)) == 30s
   })
 }
