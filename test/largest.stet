@@ -1,6 +1,6 @@
 // Runs the built server with the largest report that it allows: 10,000 lines with the longest
 // names, all storming at once, and each taking the place of a spare line. Then each line gets an
-// order with the longest reason, and storms again.
+// order with the longest reason, and storms again, and last they're all replaced.
 import exec
 import json { Json }
 import settings
@@ -9,10 +9,10 @@ import web
 data Login is Json { name: Text, password: Text }
 data Session is Json { token: Text }
 data NewKey is Json { key: Text }
-data Report is Json { second: Int, counts: Map<Text, Int> }
+data Report is Json { second: Int, counts: Map<Text, Int>, replaced: List<Text>? = none }
 data Answer is Json { counted: Bool, mask: List<Text>, ignored: List<Text> }
 data NewOrder is Json { action: Text, reason: Text }
-data Row is Json { line: Text }
+data Row is Json { line: Text, offenses: Int, replaced_at: Moment? }
 data Board is Json { lines: List<Row>, next: Text? }
 
 const max_lines = 10_000
@@ -54,12 +54,12 @@ fn idle_lines(second: Int) -> Report {
   Report { second, counts: Map.of(names, name => (name, 0)) }
 }
 
-fn list_size(person: web.Client, list: Str) -> Int {
-  var size = 0, from = ""
+fn listed(person: web.Client, list: Str) -> List<Row> {
+  var rows = List<Row>(), from = ""
   loop {
     page = person.get_json<Board>("/{list}?limit=1000&from={from}")
-    size += page.lines.size
-    from = page.next else return size
+    rows.extend(page.lines)
+    from = page.next else return rows
   }
 }
 
@@ -87,7 +87,7 @@ fn main() {
   // The holds are really on the disk.
   _ = exec.stop(server, :kill, 0s)
   server = start()
-  check(list_size(lead, "board") == max_lines, "a hold was lost")
+  check(listed(lead, "board").size == max_lines, "a hold was lost")
   later =
     agent.post_json<Answer>("/reports", json.encode(Report { second: now + 1, counts: Map() }))
   check(later.counted and later.mask == answer.mask, "a line was unmasked early")
@@ -102,18 +102,33 @@ fn main() {
     _ = lead.request("/hosts/db1/lines/{name}/order", request)
   }
 
-  again = json.encode(storm(max(Clock.now().seconds(), now + 2), max_lines))
+  second = max(Clock.now().seconds(), now + 2)
+  again = json.encode(storm(second, max_lines))
   sent_again_at = Clock.monotonic()
   ordered = agent.post_json<Answer>("/reports", again)
 
   // This takes about 0.3 s under --thorough, and three times that without it.
   check(Clock.monotonic() - sent_again_at < 2s, "counting every order's storm took over 2 seconds")
   check(ordered.counted and ordered.mask.size == max_lines / 2, "an order wasn't obeyed")
-  check(list_size(lead, "orders") == max_lines, "an order isn't listed")
-  check(list_size(lead, "board") == max_lines, "a watched line's storm isn't on the board")
+  check(listed(lead, "orders").size == max_lines, "an order isn't listed")
+  check(listed(lead, "board").size == max_lines, "a watched line's storm isn't on the board")
+
+  // Names that the host doesn't have fill the rest of the 2 MB.
+  replaced = answer.mask + List.filled_by(85_000, i => "{i}")
+  swap = json.encode(Report { second: second + 1, counts: Map(), replaced })
+  swapped_at = Clock.monotonic()
+  swapped = agent.post_json<Answer>("/reports", swap)
+  check(Clock.monotonic() - swapped_at < 2s, "starting every line over took over 2 seconds")
+  check(swapped.counted and swapped.mask == ordered.mask, "a replaced line's mask changed")
+  rows = listed(lead, "board")
+  check(rows.size == max_lines, "a replaced line left the board")
+  check(
+    rows.all(row => row.offenses == 0 and row.replaced_at is not none),
+    "a line wasn't replaced",
+  )
 
   _ = lead.request("/hosts/db1", web.Request { method: "DELETE" })
-  check(list_size(lead, "board") == 0, "a removed host's line is on the board")
-  check(list_size(lead, "orders") == 0, "a removed host's order is listed")
+  check(listed(lead, "board").size == 0, "a removed host's line is on the board")
+  check(listed(lead, "orders").size == 0, "a removed host's order is listed")
   check(exec.stop(server, :term, 10s) is :exited(0), "the server didn't stop cleanly")
 }
