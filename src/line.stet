@@ -71,6 +71,10 @@ pub fn Line.is_spare(self, fleet_policy: Policy) -> Bool {
 // The line once its device has been swapped. Its record starts over, but a hold and an order stay,
 // since an agent's word isn't enough to end either.
 pub fn Line.replaced(self, policy: Policy, now: Moment) -> Line {
+  claim result.offenses == 0 and result.last_release is none and result.replaced_at == some(now)
+  claim result.bucket.level == policy.capacity
+  claim result.hold == @hold and result.order == @order and result.own_policy == @own_policy
+
   Line {
     ..self,
     bucket: Bucket.full(policy.capacity),
@@ -132,8 +136,8 @@ pub fn Line.after_report(self, policy: Policy, sample: Sample, missed: Size, now
       and run.seconds() >= policy.quiet_seconds
   }
 
-  // A report never undoes an engineer's tuning.
-  claim result.own_policy == @own_policy
+  // A count never undoes an engineer's tuning, or passes for a new device.
+  claim result.own_policy == @own_policy and result.replaced_at == @replaced_at
 
   // **An order stands until its time has passed,** and counts each report that drains the bucket.
   claim if @order is some(was) and not is_over {
@@ -229,8 +233,8 @@ spec fn Line.is_true_to(self, counts: Map<Int, Int>) -> Bool {
 }
 
 // **Release.** Let `counts` be what the line really raised in each second. A new line is true to
-// it, each report keeps it so, and a report releases such a line only if every second of the quiet
-// period was under the threshold.
+// it, each report or swap keeps it so, and a report releases such a line only if every second of
+// the quiet period was under the threshold.
 pub proof fn is_released_only_when_quiet(
   counts: Map<Int, Int>,
   line: Line,
@@ -244,7 +248,7 @@ pub proof fn is_released_only_when_quiet(
   require next == line.after_report(policy, sample, missed, now)
 
   claim Line.new(policy).is_true_to(counts)
-  claim next.is_true_to(counts)
+  claim next.is_true_to(counts) and line.replaced(policy, now).is_true_to(counts)
   claim if line.hold is not none and next.hold is none {
     every second in sample.second - policy.quiet_seconds + 1..=sample.second {
       counts.get(second) is some(count) and count < policy.quiet_threshold
@@ -252,29 +256,35 @@ pub proof fn is_released_only_when_quiet(
   }
 }
 
-// What `after_report` is given.
-pub data Step { sample: Sample, missed: Size, now: Moment }
+// What `after_report` is given, and whether the same report replaces the line first.
+pub data Step { sample: Sample, missed: Size, now: Moment, replaces: Bool }
 
 // Whether `steps` take a line through `lines`, one after another.
 spec fn is_history(lines: [Line], steps: [Step], policy: Policy) -> Bool {
   lines.size == steps.size + 1 and every i in 0..steps.size {
-    lines[i + 1] == lines[i].after_report(policy, steps[i].sample, steps[i].missed, steps[i].now)
+    found = if steps[i].replaces { lines[i].replaced(policy, steps[i].now) } else { lines[i] }
+    lines[i + 1] == found.after_report(policy, steps[i].sample, steps[i].missed, steps[i].now)
   }
 }
 
 // **A line serves its whole hold in its host's own seconds,** however far apart the two clocks are,
-// and however late the reports arrive. The first step is the storm.
+// however late the reports arrive and whichever of them replace it. The first step is the storm.
 pub proof fn serves_its_whole_hold(lines: [Line], steps: [Step], policy: Policy) {
   require steps.size > 0, is_history(lines, steps, policy)
   require lines[0].hold is none, lines[1].hold is not none
   require every step in steps {
-    step.sample.second < steps[0].sample.second + policy.hold_seconds(lines[0].offenses)
+    step.sample.second
+      < steps[0].sample.second + policy.hold_seconds(repeats_at(lines[0], steps[0]))
   }
 
   claim lines[steps.size].hold is not none
 
-  spec end = steps[0].sample.second + policy.hold_seconds(lines[0].offenses)
+  spec end = steps[0].sample.second + policy.hold_seconds(repeats_at(lines[0], steps[0]))
   is_held_before(end, lines, steps, policy, steps.size)
+}
+
+spec fn repeats_at(line: Line, step: Step) -> Size {
+  if step.replaces { 0 } else { line.offenses }
 }
 
 proof fn is_held_before(end: Int, lines: [Line], steps: [Step], policy: Policy, done: Size) {
@@ -285,6 +295,33 @@ proof fn is_held_before(end: Int, lines: [Line], steps: [Step], policy: Policy, 
   claim lines[done].hold?.host_until == lines[1].hold?.host_until
 
   if done > 1 { is_held_before(end, lines, steps, policy, done - 1) }
+}
+
+// **A new device doesn't pay for the old one's offenses.** The first step replaces the line, which
+// may be held then. The last is the first since to begin a hold, and may be the same step.
+pub proof fn first_hold_is_a_first_offense(
+  lines: [Line],
+  steps: [Step],
+  policy: Policy,
+  hold: Hold,
+) {
+  require steps.size > 0, steps[0].replaces, is_history(lines, steps, policy)
+  require every i in 0..steps.size - 1 { lines[i].hold is not none or lines[i + 1].hold is none }
+  require lines[steps.size - 1].hold is none, lines[steps.size].hold == some(hold)
+
+  claim hold.until
+    == hold.since + Duration.from_seconds(min(policy.base_hold_seconds, policy.max_hold_seconds))
+
+  stays_clean(lines, steps, policy, steps.size - 1)
+}
+
+proof fn stays_clean(lines: [Line], steps: [Step], policy: Policy, done: Size) {
+  require done < steps.size, steps[0].replaces, is_history(lines, steps, policy)
+  require every i in 0..done { lines[i].hold is not none or lines[i + 1].hold is none }
+
+  claim done == 0 or lines[done].offenses == 0
+
+  if done > 0 { stays_clean(lines, steps, policy, done - 1) }
 }
 
 // Whether `steps` are also quiet seconds in a row.

@@ -35,11 +35,15 @@ data Report is Json {
 
 // The lines that the report counts or replaces. It can't forget any of them as a spare one.
 fn Report.names(self) -> Set<Text> {
+  claim every name: Text { result.has(name) == (@counts.has(name) or @replaces(name)) }
+
   var names = Set<Text>()
   for name, _ in @counts { names.add(name) }
   if @replaced is some(replaced) { names.extend(replaced) }
   names
 }
+
+spec fn Report.replaces(self, name: Str) -> Bool { @replaced is some(names) and names.has(name) }
 
 // `mask` is every line of the host's that's to be masked, so a lost answer does no lasting harm.
 // `ignored` is the report's new lines that couldn't be added. `last_second` is that of the host's
@@ -68,19 +72,39 @@ fn take_report(edit state: State, edit tx: Tx, host: Str, report: Report) -> Ans
   claim fails == ((report.second - time.seconds()).abs() > 60)
 
   // **A report counts once.** If its second is new, that's remembered, and each of its host's lines
-  // takes one step, unless it was spare and is forgotten. Otherwise nothing changes.
+  // starts over if it's replaced, and takes one step, unless it was spare and is forgotten.
+  // Otherwise nothing changes.
   claim if succeeds { result.counted == (gap is not none) }
   claim if succeeds and gap is some(missed) {
     state.hosts.row(host)?.last_second == some(report.second) and every name: Text {
-      found = line_before(before, (host, name), report, result.ignored)
+      found = started_over(before, (host, name), report, time)
+        else line_before(before, (host, name), report, result.ignored)
       if state.lines.row((host, name)) is some(next) {
         found is some(line) and next == stepped(line, name, before.policy, report, missed, time)
       } else {
-        found is none or before.can_spare((host, name), report.names())
+        found is none or can_forget(before, (host, name), report)
       }
     }
   } else {
     identical(state, before)
+  }
+
+  // **A line that `replaced` doesn't name keeps its record.**
+  claim every name: Text {
+    if before.lines.row((host, name)) is some(line)
+        and state.lines.row((host, name)) is some(next)
+        and not report.replaces(name) {
+      next.offenses >= line.offenses and next.replaced_at == line.replaced_at
+    }
+  }
+
+  // **No report unmasks a line before its hold has passed,** even by replacing it.
+  claim if succeeds {
+    every name: Text {
+      if before.lines.row((host, name))?.hold is some(hold) and time < hold.until {
+        result.mask.has(name)
+      }
+    }
   }
 
   // **The agent is told where to go on from.**
@@ -96,10 +120,19 @@ fn take_report(edit state: State, edit tx: Tx, host: Str, report: Report) -> Ans
     }
   }
 
+  // Only a name in `counts` is ever added or ignored.
+  claim if succeeds {
+    every name: Text {
+      if before.lines.row((host, name)) is none and not report.counts.has(name) {
+        state.lines.row((host, name)) is none and not result.ignored.has(name)
+      }
+    }
+  }
+
   // **A line with a usable name is never ignored while another could make room for it.**
   claim if succeeds and result.ignored.any(name => is_line_name(name)) {
     every name: Text {
-      if before.can_spare((host, name), report.names()) { state.lines.row((host, name)) is none }
+      if can_forget(before, (host, name), report) { state.lines.row((host, name)) is none }
     }
   }
 
@@ -186,6 +219,17 @@ spec fn must_mask(state: State, key: LineKey) -> Bool {
     and (line.hold is not none or line.order?.action is some(:mask))
 }
 
+// Whether the line is spare, and the report names it in neither way.
+spec fn can_forget(state: State, key: LineKey, report: Report) -> Bool {
+  state.can_spare(key, Set()) and not report.counts.has(key.1) and not report.replaces(key.1)
+}
+
+// The line with a clean record, if it's stored and the report replaces it.
+spec fn started_over(state: State, key: LineKey, report: Report, now: Moment) -> Line? {
+  line = try state.lines.row(key)
+  if report.replaces(key.1) { line.replaced(line.own_policy else state.policy, now) } else { none }
+}
+
 // The line that a report finds: the stored one, or a new one if this report is the first to name
 // it.
 spec fn line_before(state: State, key: LineKey, report: Report, ignored: [Text]) -> Line? {
@@ -207,7 +251,28 @@ spec fn stepped(
 }
 
 fn replace_lines(edit state: State, host: Str, names: Set<Text>, now: Moment) {
+  spec before = old state
+  claim state.line_count(host) == before.line_count(host)
+  claim every key: LineKey {
+    if key.0 == host and names.has(key.1) and before.lines.row(key) is some(line) {
+      state.lines.row(key) == some(line.replaced(line.own_policy else state.policy, now))
+    } else {
+      state.lines.row(key) == before.lines.row(key)
+    }
+  }
+
   for name in names {
+    invariant every key: LineKey {
+      if key.0 == host
+          and names.has(key.1)
+          and not _rest.has(key.1)
+          and before.lines.row(key) is some(line) {
+        state.lines.row(key) == some(line.replaced(line.own_policy else state.policy, now))
+      } else {
+        state.lines.row(key) == before.lines.row(key)
+      }
+    }
+
     line = state.lines.get((host, name)) else continue
     state.lines.put((host, name), line.replaced(line.policy(state.policy), now))
   }
@@ -221,7 +286,7 @@ fn add_new_lines(edit state: State, host: Str, report: Report) -> List<Text> {
     if key.0 == host {
       state.lines.row(key) == line_before(before, key, report, result)
         or (state.lines.row(key) is none
-          and before.can_spare(key, report.names())
+          and can_forget(before, key, report)
           and state.line_count(host) >= 10_000)
     } else {
       state.lines.row(key) == before.lines.row(key)
@@ -235,10 +300,11 @@ fn add_new_lines(edit state: State, host: Str, report: Report) -> List<Text> {
 
   claim if result.any(name => is_line_name(name)) {
     every name: Text {
-      if before.can_spare((host, name), report.names()) { state.lines.row((host, name)) is none }
+      if can_forget(before, (host, name), report) { state.lines.row((host, name)) is none }
     }
   }
 
+  claim every name in result { report.counts.has(name) }
   claim every name, _ in report.counts {
     is_line_name(name) or result.has(name) or before.lines.row((host, name)) is not none
   }
