@@ -4,7 +4,8 @@ An HTTP service that stops a faulty device from flooding a processor. Each host'
 interrupt counts every second, and is told which lines to mask. A line that drains its token bucket
 is quarantined, for twice as long at each repeat, and is released once it has served its hold and
 gone quiet. Engineers watch a live board, release lines by hand and tune the rates. They can also
-give a standing order, to keep a line masked or to watch it without masking.
+give a standing order, to keep a line masked or to watch it without masking. When a device is
+swapped, its agent says so, and the line starts with a clean record.
 
 ## Running it
 
@@ -58,7 +59,7 @@ Lists of people, hosts and lines take `?limit=`, and `?from=` with the last page
 
 | Who | Route | What it does |
 |-|-|-|
-| Agent | `POST /reports` | Takes `{second, counts}`, and answers `{counted, mask, ignored, last_second}` |
+| Agent | `POST /reports` | Takes `{second, counts}` and optionally `replaced`, and answers `{counted, mask, ignored, last_second}` |
 | Engineer | `GET /board` | Lists the lines that are quarantined, have a `mask` order, or have stormed under a `watch` order |
 | | `GET /board/events` | Sends the server-sent event `changed` when a line joins or leaves the board, is quarantined or released, or an order is given or ends |
 | | `GET /orders` | Lists the lines that have an order |
@@ -85,11 +86,26 @@ room nor a spare line: it's listed in `ignored`, and the rest of the report stil
 is refused whole if it's over 2 MB, names a line twice, or has a count that isn't a whole number from 0
 to 2^63 - 1.
 
+**When a device is swapped,** list its line in a report's `replaced`, as in
+`{"second":1799332802,"counts":{},"replaced":["eth0"]}`. The line starts over: `offenses` is 0,
+`last_release` is null and its bucket is full. Then its count applies as usual, so that same report can
+quarantine it. It keeps its own policy, its order and any hold that has begun, so an engineer who wants
+the new device unmasked at once releases the line or lifts the order. Every line is shown with
+`replaced_at`, which is null or when the latest report that replaced it arrived, by the service's clock.
+If you write an agent:
+- Keep listing the line until a report is answered with `"counted":true`, since one that isn't counted
+  replaces nothing. Then stop, since each counted report that lists it starts it over again.
+- A name that the host doesn't have when the report arrives is passed over, and one that's listed twice
+  counts once.
+- `replaced` may be left out, null or empty. Anything else but a list of strings gets 400, and the report
+  is refused whole. It counts toward the 2 MB, so spread a very long list over several reports.
+
 **A full host** has 10,000 lines. Each new line then takes the place of a spare one, the first by the
 byte order of their names, which is forgotten, and is new if it's reported again. A line is spare if,
-when the request arrives, it has never been quarantined, has no order or policy of its own and is shown
-with a full bucket. One that the report names is never spare, even with a count of 0. Tuning a new line
-or giving it an order makes room in the same way, and gets 409 if no line is spare.
+when the request arrives, it has no hold, no offense, no order and no policy of its own, and is shown
+with a full bucket. One that the report names is never spare, even with a count of 0 or only in
+`replaced`. Tuning a new line or giving it an order makes room in the same way, and gets 409 if no line
+is spare.
 
 **An order** has an `action`, a `reason` of 1 to 200 characters and, if it's to end by itself, `seconds`
 from 1 to a billion. It replaces the line's old order whole, and adds a line that hasn't been reported.
@@ -144,6 +160,10 @@ leaves none. A first offense gets the base hold. A second is quiet if it has few
   takes it off while the order stands.
 - Giving an order leaves a line's bucket, hold, offenses and policy alone, except that watching a
   quarantined line releases it, with a full bucket, in the giver's name.
+- Replacing a line gives it no offenses, no last release and a full bucket, and leaves its hold, order
+  and policy alone. The first hold to begin afterward is as long as a first offense's, even if the line
+  was held when it was replaced. This follows the line through reports under one policy, and the rule on
+  repeat counts below covers what engineers do in between.
 - The hold is the base hold times two to the power of the repeat count, capped at the ceiling.
 - A second's count releases a line only once its hold has passed, and every second of the quiet
   period was reported and under the threshold. The hold is served in the host's own seconds too,
@@ -156,20 +176,22 @@ leaves none. A first offense gets the base hold. A second is quiet if it has few
 **Proved of each report:**
 - It's refused for its clock exactly when that's over a minute off.
 - If its second is later than the host's last, each of the host's lines takes one step, with its own
-  count, its own policy or else the fleet's, and the number of seconds that were missed. The only
-  exception is a spare line that's forgotten, and then the host is left full. Other hosts' lines are
-  left alone.
+  count, its own policy or else the fleet's, and the number of seconds that were missed. A line is
+  replaced first exactly if `replaced` names it and the host already had it. The only exception is a
+  spare line that's forgotten, and then the host is left full. Other hosts' lines are left alone.
 - Otherwise nothing changes, even if that second was never counted. So a storm is missed if its report
   is overtaken by a later one. The exception is the first report after the service's clock is set
   back, as above.
 - `last_second` is the second of the host's last counted report.
+- Only a name in `counts` is added or ignored.
 - A line is only ignored if it's new, and either its name can't be used or its host is left with
   10,000 lines and none of those that were spare. Which names can be used is only tested, and so is the
   order in which new lines are added and spare ones forgotten.
 - If it ignores a line, its host's `last_ignored` records that, and otherwise stays as it was. Showing
   it to engineers is only tested.
 - `mask` has all of the host's quarantined lines and those with a `mask` order, and no others. It has
-  every `mask` line and no `watch` line, unless this report is the one that ends the order.
+  every `mask` line and no `watch` line, unless this report is the one that ends the order. It has every
+  line whose hold hasn't passed, even one that the report replaces.
 
 These proofs begin once the report has been read and its key's host found, and end before the answer
 is written as JSON. Those three jobs are only tested. The store can still refuse a report, as when its
@@ -184,9 +206,10 @@ unless it's spare and the host is left full.
   or by a release by hand that records who did it.
 - Any other release comes with a report that follows the rest of an unbroken quiet period. These rules
   can't see a report's counts, so they rely on the proofs above for those. package.stet lets only
-  src/reports.stet give a line a count.
+  src/reports.stet give a line a count or replace it.
 - A hold begins only with a report that leaves the bucket empty, and has the length given above. The
-  repeat count rises by one then, and otherwise stays as it is until the host is removed.
+  repeat count rises by one then. Otherwise it stays as it is until the host is removed, or a report
+  replaces the line, which starts it again from 0. Only a report sets `replaced_at`.
 - A released line starts with a full bucket, of its own capacity.
 - A host has at most 10,000 lines. Until the host is removed, a line is only forgotten if it has no
   hold, no offense, no order, no policy of its own and a full bucket.
