@@ -161,9 +161,8 @@ leaves none. A first offense gets the base hold. A second is quiet if it has few
 - Giving an order leaves a line's bucket, hold, offenses and policy alone, except that watching a
   quarantined line releases it, with a full bucket, in the giver's name.
 - Replacing a line gives it no offenses, no last release and a full bucket, and leaves its hold, order
-  and policy alone. The first hold to begin afterward is as long as a first offense's, even if the line
-  was held when it was replaced. This follows the line through reports under one policy, and the rule on
-  repeat counts below covers what engineers do in between.
+  and policy alone. So a hold that's running keeps its length, and the next one to begin is as long as a
+  first offense's.
 - The hold is the base hold times two to the power of the repeat count, capped at the ceiling.
 - A second's count releases a line only once its hold has passed, and every second of the quiet
   period was reported and under the threshold. The hold is served in the host's own seconds too,
@@ -173,15 +172,18 @@ leaves none. A first offense gets the base hold. A second is quiet if it has few
   changed during that period.
 - A line is shown with its hold's real start and end, and with a level that's within its capacity.
 
+The routes that give an order or show a line are only tested to apply these rules to the stored line. So
+it's only tested that giving an order through the service keeps the line's tuning and its tokens.
+
 **Proved of each report:**
 - It's refused for its clock exactly when that's over a minute off.
 - If its second is later than the host's last, each of the host's lines takes one step, with its own
-  count, its own policy or else the fleet's, and the number of seconds that were missed. A line is
-  replaced first exactly if `replaced` names it and the host already had it. The only exception is a
-  spare line that's forgotten, and then the host is left full. Other hosts' lines are left alone.
-- Otherwise nothing changes, even if that second was never counted. So a storm is missed if its report
-  is overtaken by a later one. The exception is the first report after the service's clock is set
-  back, as above.
+  count, its own policy or else the fleet's, and the number of seconds that were missed. A spare line
+  may be forgotten instead, but only if the host is left full. Other hosts' lines are left alone.
+- Before that step, it replaces just the lines that `replaced` names and the host already had.
+- If its second isn't later, nothing changes, even if that second was never counted. So a storm is
+  missed if its report is overtaken by a later one. The exception is the first report after the
+  service's clock is set back, as above.
 - `last_second` is the second of the host's last counted report.
 - Only a name in `counts` is added or ignored.
 - A line is only ignored if it's new, and either its name can't be used or its host is left with
@@ -204,18 +206,19 @@ unless it's spare and the host is left full.
 **Proved of every route,** and also checked at every change:
 - A hold's start and end never move. A line leaves quarantine early only by the removal of its host,
   or by a release by hand that records who did it.
-- Any other release comes with a report that follows the rest of an unbroken quiet period. These rules
-  can't see a report's counts, so they rely on the proofs above for those. package.stet lets only
-  src/reports.stet give a line a count or replace it.
-- A hold begins only with a report that leaves the bucket empty, and has the length given above. The
-  repeat count rises by one then. Otherwise it stays as it is until the host is removed, or a report
-  replaces the line, which starts it again from 0. Only a report sets `replaced_at`.
+- Any other release comes with the report that completes an unbroken quiet period.
+- A hold begins only with a report that leaves the bucket empty, and has the length given above.
+- A line's repeat count rises by one when a hold begins, and starts again from 0 when a report replaces
+  the line. Nothing else changes it until the host is removed. Only a report sets `replaced_at`.
 - A released line starts with a full bucket, of its own capacity.
 - A host has at most 10,000 lines. Until the host is removed, a line is only forgotten if it has no
   hold, no offense, no order, no policy of its own and a full bucket.
 - An order is only given by a person, under their own name. Until its host is removed, only a person
   replaces or lifts it, and a report only adds one to its `storm_seconds`, or ends it once its time has
   come. That a person's tuning or release by hand doesn't lift it is only tested.
+
+These rules can't see a report's counts or its `replaced` list, and rely on the proofs of each report for
+those. package.stet lets only src/reports.stet give a line a count or replace it.
 
 The proofs about reports and routes take the store's library on trust.
 
