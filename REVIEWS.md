@@ -40,3 +40,42 @@ Each of these was seen, and could hurt a user. The first six are as README.md or
    is a name that isn't valid Unicode, as in `{"eth\udcff":1,"nic":900000}`, where `ethé` is only
    ignored. The other is a whole count with an exponent: `9000000.0` is counted, but `1.0E7` gets 400,
    so an agent that prints doubles that way would fail only in its worst storms. Both answers say why.
+
+## 2027-01-07, at 9308865
+**No bug found.** This looked where the review above didn't. It used the built server, except that the
+service's clock was moved in the simulator:
+- The service's clock set back by 45 s, 90 s and an hour, forward by an hour, and a day ahead and back.
+- 200 agents with wrong clocks for 75 real seconds. Each of 484 releases came when the rules say, and 20
+  watchers who refetched on `changed` all ended with the true board.
+- A TLS mail relay that dropped calls, hung and refused addresses, with a restart meanwhile. Reports
+  weren't held up, each good address got one working link, and a removed invitee got none.
+- A disk that refused writes and then recovered, and too little memory. Nothing accepted was lost.
+- Data from the first build and two later ones, with holds running and an invitation open. It all carried
+  over, and each old build then refused to start on it.
+- 20,000 hosts with a million held lines, paged in full before and after a kill. The longest host and
+  line names together, and 238,000 names in one report, which took 0.7 s.
+- Odd addresses and passwords, the password form from other origins, idempotency keys, another list's
+  `next`, revoking a key through the wrong host, and a revoked agent that keeps on reporting.
+
+### For the owner to decide
+Each of these was seen, and could hurt a user. They're in addition to the seven above.
+
+8. **The whole fleet can go unguarded while `/healthz` says `ok`.** When the disk refuses writes, a new
+   report gets 507 with no `mask`, and so does a release by hand. When only the service's clock is over a
+   minute wrong, every report gets 400. Neither shows on the board, though `last_report` grows old.
+9. **One odd line can blind its host for as long as it's reported.** `{"PCIe PME":0,"PCIe PME":0,
+   "nic":900000}` gets 400, so `nic` isn't masked. Linux often gives several interrupts that one name. A
+   count of -5 or 2^64 - 5, as from a counter that was reset, does the same. README.md lists both
+   refusals, but not that a report with an unknown field, such as `"version":"1.2"`, gets 400 too.
+10. **A step of the service's clock stretches or cuts the holds and orders that are running.** When it and
+    the host's went back an hour, a 30 s hold lasted 3,631 s, and a 20 s `watch` order left a storm
+    unmasked for 3,592 s. When both went forward an hour, that hold ended after 10 s.
+11. **An invitation that can't be delivered looks like any other.** The relay refused the address with
+    550, but the lead got 201 and still sees `"invited":true`. Only the log says so, without the address.
+12. **A stranger can end an invitation's link.** Eleven minutes after Ann is invited, anyone's
+    `POST /forgot` for her address makes her link answer 403. She's mailed a new one, which works.
+13. **Trying to promote an engineer uses up their address.** Start once with an engineer's address as
+    `LEAD_EMAIL`, remove them, and start with it again. No lead is added, and the log warns of that.
+    Removing them before the first start works.
+14. **A line from the first build whose name is no longer allowed can't be released by hand.** `disk;.`
+    stays masked after the upgrade, and its release gets 400. Only data from before fdc18ee can have one.
