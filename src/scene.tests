@@ -124,6 +124,13 @@ pub fn Agent.report(edit self, counts: [(Str, Int)], replaced: List<Text> = []) 
   mask_in(reply)
 }
 
+// Sends `counts`, and any fields that follow it, just as they're written.
+pub fn Agent.send(edit self, counts: Str) -> Reply {
+  @last_body = "\{\"second\":{@next_second},\"counts\":{counts}}"
+  @next_second += 1
+  @client.post("/reports", @last_body)
+}
+
 pub fn Agent.repeat(self) -> Text {
   reply = @client.post("/reports", @last_body)
   expect reply.json_at("counted") == "false"
