@@ -1,5 +1,8 @@
 // The ways in which agents write their reports, and which of those are refused.
+import json
 import server/scenarios { anonymous, wait }
+import ./bucket { Count }
+import ./policy { first_policy, Policy }
 import ./scene { Agent, listed, log_in, mask_in, with_server }
 
 with scenarios
@@ -86,5 +89,108 @@ test "a malformed report is refused whole, and the service stays healthy" {
     expect lead.get("/hosts").json_at("hosts.0.last_report") == "null"
     wait(1s)
     expect anonymous().get("/healthz").status() == 200
+  })
+}
+
+type Exponent = Int where -25 <= it <= 25
+type Padding = Int where 0 <= it <= 3
+
+// One of the ways to write a number. `zeros` go after its last digit, and before its exponent's
+// first.
+data Spelling { exponent: Exponent, zeros: Padding, is_upper: Bool, has_plus: Bool }
+
+// Writes the number that has these digits, of which the last `places` are after the point.
+fn Spelling.write(self, digits: Str, places: Int = 0) -> Text {
+  point = places + @exponent
+  padded = "{"0".repeat(max(point, 0))}{digits}{"0".repeat(max(-point, 0))}"
+  cut = padded.size - max(point, 0)
+  whole = padded[..cut]
+  var text = Text(whole[min(whole.skip(0, "0"), cut - 1)..])
+  fraction = padded[cut..] + "0".repeat(@zeros)
+  if not fraction.is_empty() { text.add(".{fraction}") }
+  if @exponent == 0 and not @has_plus { return text }
+
+  sign = if @exponent < 0 { "-" } else if @has_plus { "+" } else { "" }
+  "{text}{if @is_upper { "E" } else { "e" }}{sign}{"0".repeat(@zeros)}{@exponent.abs()}"
+}
+
+expect Spelling { exponent: 5, zeros: 0, is_upper: true, has_plus: false }.write("29")
+  == "0.00029E5"
+
+expect Spelling { exponent: -2, zeros: 1, is_upper: false, has_plus: true }.write("15", 1)
+  == "150.0e-02"
+
+const widest = Policy { ..first_policy, rate: 1, capacity: 1_000_000_000 }
+
+test "a count gives the same result however it's written" (drawn: List<(Count, Spelling)>) {
+  with_server(() => {
+    lead = log_in("lead")
+    expect lead.put("/policy", json.encode(widest)).status() == 200
+    var agent = Agent(lead, "db1")
+    counts = drawn.first_items(20)
+    fields = List.filled_by(counts.size, i => "\"l{i}\":{counts[i].1.write("{counts[i].0}")}")
+    reply = agent.send("\{{fields.join(",")}}")
+    expect reply.json_at("counted") == "true"
+
+    for i, (count, _) in counts {
+      level = (widest.capacity + widest.rate - count).clamp(0, widest.capacity)
+      expect lead.get("/hosts/db1/lines/l{i}").int_at("level") == level
+      expect mask_in(reply).split(',').has("l{i}") == (level == 0)
+    }
+  })
+}
+
+test "a number that's no count is refused however it's written" (count: Count, way: Spelling) {
+  with_server(() => {
+    var agent = Agent(log_in("lead"), "db1")
+    numbers = [
+      way.write("{count}5", places: 1),
+      way.write("{count}{"0".repeat(29)}1", places: 30),
+      way.write("{i128(count) + i128(Int.max_value()) + 1}"),
+      "-{way.write("{i128(count) + 1}")}",
+    ]
+
+    for number in numbers { expect agent.send("\{\"a\":{number}}").status() == 400 }
+  })
+}
+
+// The pieces of a name, as they're written, and as they're read unless two make a pair.
+table Piece      | written: Str | meant: Str {
+  letter         | "a"          | "a"
+  escaped_letter | `\u0061`     | "a"
+  backslash      | `\\`         | `\`
+  lookalike      | "udc00"      | "udc00"
+  high           | `\uD83D`     | "\u{fffd}"
+  low            | `\udd25`     | "\u{fffd}"
+  replacement    | "\u{fffd}"   | "\u{fffd}"
+}
+
+fn written(name: [Piece]) -> Text { "\"{name.map(piece => piece.written).join("")}\"" }
+
+fn meant(name: [Piece]) -> Text {
+  match name {
+    [] => ""
+    [:high, :low, ..] => "🔥" + meant(name[2..])
+    [piece, ..] => piece.meant + meant(name[1..])
+  }
+}
+
+test "a storm is masked however other names are written, unless two are the same" (
+  drawn: List<List<Piece>>,
+) {
+  with_server(() => {
+    var agent = Agent(log_in("lead"), "db1")
+    names = drawn.first_items(4).map(name => copy name.first_items(6))
+    counts = names.map(name => "{written(name)}:1,").join("")
+    replaced = names.map(name => written(name)).join(",")
+    reply = agent.send("\{{counts}\"nic\":900000},\"replaced\":[{replaced}]")
+
+    read_as = names.map(name => meant(name))
+    if Set.of(read_as).size < names.size {
+      expect reply.status() == 400
+    } else {
+      unusable = read_as.filter(name => name == "" or not name.is_ascii() or name.has('\\'))
+      expect mask_in(reply) == "nic" and reply.json_at("ignored") == json.encode(unusable)
+    }
   })
 }
