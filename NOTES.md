@@ -31,11 +31,11 @@
 13. A watched line's storm is on the board until its order is replaced or ends.
 14. The first hold that begins after a line is replaced is as long as a first offense's.
 15. `replaced` changes only the lines that it names, on the agent's own host.
+16. A count gives the same result however its number is written.
 
 ## Other rules
 - A release by hand works at once, records who did it, and keeps the repeat count.
 - Time alone never lowers a repeat count. A line that stormed often a year ago still gets the ceiling.
-- A report's size, a line that it names twice or a bad count gets it refused whole, as README.md says.
 - A lead can remove anyone but themselves. That withdraws the person's invitations that haven't been
   accepted, and leaves the engineers who have.
 - A removal, a logout or a new password ends the board's events too, even on a stream that's open.

@@ -82,9 +82,23 @@ that's left out raised nothing, and lines are only released by a report or by ha
 one again, since a second that isn't newer than the last is answered with `"counted":false`. `mask`
 is the whole list, so unmask any line that isn't in it. A line's name is up to 128 printable ASCII
 characters, without slashes. A new line isn't guarded if its name doesn't fit, or its host has neither
-room nor a spare line: it's listed in `ignored`, and the rest of the report still counts. But a report
-is refused whole if it's over 2 MB, names a line twice, or has a count that isn't a whole number from 0
-to 2^63 - 1.
+room nor a spare line: it's listed in `ignored`, and the rest of the report still counts. A count goes
+by its exact value, so `9000000`, `9000000.0` and `9.0E6` are the same. In a name in `counts` or
+`replaced`, an escape for half of a surrogate pair, such as `\udcff`, is first read as U+FFFD.
+
+**A report is refused whole,** and none of its storms is masked, if:
+- It has no working key (401), or is over 2 MB (413).
+- Its body isn't UTF-8, starts with a byte order mark, or isn't one JSON object. A trailing comma, a
+  comment and `NaN` aren't JSON. This and the next five get 400.
+- It lacks `second` or `counts`, has a field twice, or has an unknown field, such as `version`.
+- `second` isn't a whole number, is in quotes, or has an exponent or more than `.0` after its digits. Or
+  it's over a minute from the service's clock, which gets the code `clock_skew`.
+- `counts` isn't an object, or names a line twice. That includes two names that are the same once their
+  escapes are read, such as `eth\udcff` and `eth\udcfe`.
+- A count isn't a whole number from 0 to 2^63 - 1. It may be in quotes only if it's plain digits and at
+  least 2^53.
+- `replaced` is neither null nor a list of strings.
+- The service can't save it (5xx), as when its disk or memory is full (507), or is too busy (429 or 503).
 
 **When a device is swapped,** list its line in a report's `replaced`, as in
 `{"second":1799332802,"counts":{},"replaced":["eth0"]}`. The line starts over: `offenses` is 0,
@@ -97,8 +111,8 @@ If you write an agent:
   replaces nothing. Then stop, since each counted report that lists it starts it over again.
 - A name that the host doesn't have when the report arrives is passed over, and one that's listed twice
   counts once.
-- `replaced` may be left out, null or empty. Anything else but a list of strings gets 400, and the report
-  is refused whole. It counts toward the 2 MB, so spread a very long list over several reports.
+- `replaced` may be left out, null or empty. It counts toward the 2 MB, so spread a very long list over
+  several reports.
 
 **A full host** has 10,000 lines. Each new line then takes the place of a spare one, the first by the
 byte order of their names, which is forgotten, and is new if it's reported again. A line is spare if,

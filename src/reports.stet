@@ -27,10 +27,42 @@ pub fn add_routes(edit router: http.Router<Text>) {
 
 // A line that's left out raised no interrupts. Any name is read, so that one which can't be used
 // doesn't leave the host's other lines unguarded.
-data Report is Json {
+data Report {
   second: Second,
   counts: Map<Text, Count>,
   replaced: List<Text>? = none,  // the lines whose devices have been swapped
+}
+
+// A route's usual reader would refuse a count with an exponent, or a name with half of a surrogate
+// pair, and leave the report's storms unmasked. This parser reads such a half as U+FFFD.
+fn read_report(body: [u8]) -> Report {
+  // Repeats are refused below, where the sender can be told which name it was.
+  doc = json.parse_with(body, json.Options { from_request: true, allow_duplicates: true })
+  var fields = Set<Text>()
+  for field in doc.root().entries() {
+    if field.name is not "second" | "counts" | "replaced" {
+      unknown = error.bad_request("isn't a known field", code: "unknown_name")
+      fail error.with_field(unknown, field.name)
+    }
+
+    if not fields.add(field.name) { fail field.value.error("appears twice") }
+  }
+
+  second = doc.at("second").decode<Second>()
+  var counts = Map<Text, Count>()
+  for line in doc.at("counts").entries() {
+    if counts.has(line.name) { fail line.value.error("appears twice") }
+    counts[line.name] = read_count(line.value)
+  }
+
+  Report { second, counts, replaced: doc.at("replaced").opt_list(name => name.text()) }
+}
+
+// A number goes by its exact value. An integer of 2^53 or more may also be in quotes, but `decimal`
+// would take other strings too.
+fn read_count(count: json.Node) -> Count {
+  if count.value() is not :number(_) { return count.decode<Count>() }
+  count.decimal(0, Int.max_value(), places: 0)
 }
 
 // The lines that the report counts or replaces. It can't forget any of them as a spare one.
@@ -50,7 +82,9 @@ spec fn Report.replaces(self, name: Str) -> Bool { @replaced is some(names) and 
 // last counted report, from which an agent whose clock was set back can go on.
 data Answer is Json { counted: Bool, mask: List<Text>, ignored: List<Text>, last_second: Second }
 
-fn receive(agent: SignedIn<Text>, request: Request, report: Report) -> Response {
+fn receive(agent: SignedIn<Text>, request: Request, body: http.Body) -> Response {
+  report = read_report(body.bytes)
+
   // A report's second tells a repeat. Storing an idempotency key every second would fill memory.
   database.write(request, rules.caller(agent).ignore_idempotency_key(), (state, tx) => {
     host = api_keys.team_of(tx.members, agent) else fail error.forbidden()
