@@ -1,6 +1,11 @@
 // What a monitor is told while reports are refused.
-import server/scenarios { anonymous, checkpoint, set_disk_fault, wait }
-import ./scene { Agent, log_in, mask_in, with_server }
+import tasks
+import server/scenarios {
+  DiskFault, Reply, anonymous, checkpoint, kill, move_clock, set_disk_fault, start, wait,
+}
+import ./scene {
+  Agent, add_host, log_in, mask_in, new_agent, report_body, storm, this_second, with_server,
+}
 
 with scenarios
 
@@ -23,5 +28,111 @@ test "the service is unhealthy for ten seconds after it couldn't save a report" 
       wait(Duration.from_ms(refused_at + after_ms - checkpoint().at))
       expect health() == status
     }
+  })
+}
+
+type Mistake = bad_count | unknown_field | not_json | too_large | wrong_clock | no_key
+type Pause = Int where 1 <= it <= 12
+
+type Step =
+  | report(Disk)
+  | mistake(Mistake, Disk)
+  | add_host(Disk)
+  | pause(Pause)
+  | step_clock(is_back: Bool)
+  | restart
+
+table Disk | fault: DiskFault {
+  working  | :ok
+  full     | :full
+  failing  | :error
+}
+
+fn send_mistake(edit agent: Agent, mistake: Mistake) -> Reply {
+  match mistake {
+    :bad_count => agent.send(`{"nic":-1}`)
+    :unknown_field => agent.send(`{},"version":1`)
+    :not_json => agent.send(`{"nic":`)
+    :too_large => agent.send("\{}{" ".repeat(2_000_000)}")
+    :wrong_clock => agent.client.post("/reports", report_body(this_second() + 3600, []))
+    :no_key => anonymous().post("/reports", report_body(this_second(), []))
+  }
+}
+
+fn on_disk(disk: Disk, call: fn() -> Reply) -> Reply {
+  set_disk_fault(disk.fault, optional: true)
+  reply = call()
+  set_disk_fault(:ok)
+  reply
+}
+
+// Each step is followed by the second that the check may lag. The test goes by what agents are
+// told.
+test "the service is unhealthy just when it has lately failed a report" (steps: List<Step>) {
+  with_server(() => {
+    lead = log_in("lead")
+    var agent = Agent(lead, "db1")
+    var since_failure: Duration? = none
+    for index, step in steps.first_items(12) {
+      var pause = 1s
+      match step {
+        :report(disk) => {
+          body = report_body(this_second(), [("nic", storm)])
+          status = on_disk(disk, () => agent.client.post("/reports", body)).status()
+          if status != 200 { since_failure = 0s }
+        }
+        :mistake(mistake, disk) => {
+          status = on_disk(disk, () => send_mistake(edit agent, mistake)).status()
+
+          // While syncs are failing, the store may refuse a report before its clock is looked at.
+          if mistake is :wrong_clock and disk is :failing and status == 503 {
+            since_failure = 0s
+          } else {
+            expect status is 400..=499
+          }
+        }
+        :add_host(disk) => _ = on_disk(disk, () => add_host(lead, "web{index}"))
+        :pause(seconds) => pause = Duration.from_seconds(seconds)
+        :step_clock(is_back) => move_clock(if is_back { -1h } else { 1h })
+        :restart => {
+          kill()
+          start([])
+          since_failure = none
+        }
+      }
+
+      wait(pause)
+      since_failure = since_failure.map(time => time + pause)
+      if since_failure == some(10s) { continue }  // Either answer is right for this second.
+      expect health() == if since_failure is some(time) and time < 10s { 503 } else { 200 }
+    }
+  })
+}
+
+test "every monitor hears of it when several agents' reports can't be saved at once" {
+  with_server(() => {
+    lead = log_in("lead")
+    agents = ["db1", "db2", "db3"].map(host => new_agent(lead, host))
+    body = report_body(this_second(), [("nic", storm)])
+    set_disk_fault(each(DiskFault.full, :error))
+    replies = simulate(only: [], () => tasks.map(agents, agent => agent.post("/reports", body)))
+    expect replies.all(reply => reply.status() >= 500)
+
+    wait(1s)
+    expect tasks.map_index(8, _ => health()).all(status => status == 503)
+  })
+}
+
+test "a wrong clock doesn't prolong the trouble that a full disk began" {
+  with_server(() => {
+    var agent = Agent(log_in("lead"), "db1")
+    set_disk_fault(:full)
+    expect agent.send(`{"nic":900000}`).status() == 507
+    for _ in 0..11 {
+      wait(1s)
+      expect send_mistake(edit agent, :wrong_clock).status() == 400
+    }
+
+    expect health() == 200
   })
 }
