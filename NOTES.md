@@ -32,6 +32,7 @@
 14. The first hold that begins after a line is replaced is as long as a first offense's.
 15. `replaced` changes only the lines that it names, on the agent's own host.
 16. A count gives the same result however its number is written.
+17. A report that's refused for its sender's own mistake never makes the service look unhealthy.
 
 ## Other rules
 - A release by hand works at once, records who did it, and keeps the repeat count.
@@ -84,3 +85,7 @@
 - Replacing a line doesn't in itself send `changed`, since the line neither joins nor leaves the board.
 - A report names a line by listing it in `replaced` too, so it can't forget a line that it replaces. A
   later report can, and `replaced_at` goes with the line.
+- A report counts as unsaved for `/healthz` whenever the service fails it: if it may or may not have been
+  saved, is stopped for lack of memory, or waits too long for its turn.
+- While the disk's syncs are failing, the store refuses a report before its clock is looked at. So even
+  one with a wrong clock then gets 503, and counts as unsaved.

@@ -74,7 +74,7 @@ Lists of people, hosts and lines take `?limit=`, and `?from=` with the last page
 | | `GET`, `POST /people`, `DELETE /people/:id` | Lists people, invites `{name}` by email address, or removes someone |
 | Anyone | `POST /login`, `POST /forgot` | Takes `{name, password}`, or mails `{name}` a link |
 | | `GET`, `POST /reset` | The page that a link opens, and its form |
-| | `GET /healthz` | Says that the service is up |
+| | `GET /healthz` | Answers 200, or 503 if a report couldn't be saved in the last 10 seconds |
 
 **A report** covers the one second that ended at the Unix time `second`, which has to be within a
 minute of the service's clock. Send one every second, in order, even if `counts` is empty: a line
@@ -139,6 +139,12 @@ restarts, tuning and its giver's removal, and goes with its host.
 it's `{at, count, line}` for the latest such report: when it arrived by the service's clock, how many
 lines it ignored, and the first of their names, cut to 128 characters. Later reports that ignore
 nothing leave it there, so look at `at` to see whether the trouble is over.
+
+**Point a monitor at `/healthz`.** A report that the service can't save gets no `mask`, so while its disk
+refuses writes or its memory is full, new storms aren't masked. `/healthz` answers 503 until 10 seconds
+after the last such report, or until a restart, and may be up to a second late. A report that's refused
+for its sender's own mistake doesn't count, and nor does another route's failure. The other routes go on
+answering meanwhile, so a load balancer that drops the service on a 503 would hide the board too.
 
 **If a host's clock is set back,** its reports look like repeats, since a report is known by its second
 alone. They aren't counted, and no new storm is masked, until the clock has caught up, which can take

@@ -1,7 +1,7 @@
 // What a monitor is told while reports are refused.
 import tasks
 import server/scenarios {
-  DiskFault, Reply, anonymous, checkpoint, kill, move_clock, set_disk_fault, start, wait,
+  DiskFault, Reply, anonymous, checkpoint, kill, move_clock, set_disk_fault, start, wait, write,
 }
 import ./scene {
   Agent, add_host, log_in, mask_in, new_agent, report_body, storm, this_second, with_server,
@@ -133,6 +133,18 @@ test "a wrong clock doesn't prolong the trouble that a full disk began" {
       expect send_mistake(edit agent, :wrong_clock).status() == 400
     }
 
+    expect health() == 200
+  })
+}
+
+test "a stranger can't make the service look unhealthy with HTTP that it doesn't support" {
+  with_server(() => {
+    (rest, status) =
+      each(("HTTP/3.0\r\ncontent-length: 0", 505), ("HTTP/1.1\r\ntransfer-encoding: gzip", 501))
+
+    replies = write("stranger", "POST /reports {rest}\r\nhost: 127.0.0.1\r\n\r\n", 2s)
+    expect replies[0].status() == status
+    wait(1s)
     expect health() == 200
   })
 }

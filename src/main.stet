@@ -14,6 +14,7 @@ import ./accounts
 import ./agent_keys
 import ./board
 import ./controls
+import ./health { Health }
 import ./hosts
 import ./passwords
 import ./people
@@ -29,7 +30,7 @@ fn add_routes(edit router: http.Router<Text>) {
   reports.add_routes(edit router)
   board.add_routes(edit router)
   controls.add_routes(edit router)
-  router.health("/healthz", () => true)
+  health.add_routes(edit router)
 }
 
 fn sign_in(request: http.SignInRequest) -> auth.SignIn<Text> {
@@ -51,7 +52,7 @@ pub fn main() {
   letterhead = passwords.read_letterhead()
   _ = passwords.open_relay()
   store_options = saved_state.Options { members: members.Options { names: :emails } }
-  with saved_state.Store = database.open(store_options) {
+  with saved_state.Store = database.open(store_options), Health = health.Monitor() {
     members.add_admin_from_env("LEAD_EMAIL", "LEAD_PASSWORD", database, role: lead_role)
     cores.each(config.core_count(port), _ => {
       with mail.Transport = passwords.open_relay(), settings.Given = settings.give(letterhead) {
@@ -60,7 +61,7 @@ pub fn main() {
           port,
           http_config,
           sign_in,
-          http.coded_errors,
+          health.answer_failure,
           add_routes,
           store: database.upkeep(),
         )

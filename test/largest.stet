@@ -3,12 +3,9 @@
 // order with the longest reason, and storms again, and last they're all replaced.
 import exec
 import json { Json }
-import settings
 import web
+import ./desk { check, log_in, new_agent, start }
 
-data Login is Json { name: Text, password: Text }
-data Session is Json { token: Text }
-data NewKey is Json { key: Text }
 data Report is Json { second: Int, counts: Map<Text, Int>, replaced: List<Text>? = none }
 data Answer is Json { counted: Bool, mask: List<Text>, ignored: List<Text> }
 data NewOrder is Json { action: Text, reason: Text }
@@ -16,31 +13,6 @@ data Row is Json { line: Text, offenses: Int, replaced_at: Moment? }
 data Board is Json { lines: List<Row>, next: Text? }
 
 const max_lines = 10_000
-
-fn check(holds: Bool, problem: Literal) {
-  if not holds { panic("{problem}") }
-}
-
-// Starts the server, and waits until it says that it's ready.
-fn start() -> exec.Child {
-  program = settings.program("PROGRAM") else panic("PROGRAM isn't set")
-  options = exec.Start {
-    output: :pipe,
-    error: :discard,
-    overrides: exec.any_environment(),
-    settings: [
-      exec.EnvVar { name: "LEAD_EMAIL", value: "lead@example.com" },
-      exec.EnvVar { name: "LEAD_PASSWORD", value: "a long password" },
-      exec.EnvVar { name: "PUBLIC_URL", value: "http://localhost" },
-      exec.EnvVar { name: "MAIL_FROM", value: "desk@example.com" },
-      exec.EnvVar { name: "SMTP", value: "log" },
-    ],
-  }
-
-  :started(server) = exec.start(program, options) else panic("the server didn't start")
-  check(Exec.stream(server, :output)?.next() is not none, "the server didn't start")
-  server
-}
 
 fn storm(second: Int, lines: Size) -> Report {
   Report {
@@ -64,14 +36,9 @@ fn listed(person: web.Client, list: Str) -> List<Row> {
 }
 
 fn main() {
-  url = settings.url("URL") else panic("URL isn't set")
-  var lead = web.Client { site: web.site(url) }, server = start()
-  login = Login { name: "lead@example.com", password: "a long password" }
-  lead.auth =
-    web.bearer_from_secret(copy lead.post_json<Session>("/login", json.encode(login)).token, url)
-  _ = lead.post("/hosts", :json(`{"name":"db1"}`))
-  key = lead.post_json<NewKey>("/hosts/db1/keys", `{}`).key
-  agent = web.Client { site: web.site(url), auth: web.bearer_from_secret(copy key, url) }
+  var server = start()
+  lead = log_in()
+  agent = new_agent(lead, "db1")
 
   now = Clock.now().seconds()
   idle = agent.post_json<Answer>("/reports", json.encode(idle_lines(now - 1)))
