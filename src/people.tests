@@ -1,7 +1,7 @@
 import tasks
 import server/scenarios { TestClient, anonymous, as_user, kill, move_clock, start }
 import ./scene {
-  choose_password, id_of, send_invitation, log_in, mailed_code, new_agent, new_engineer,
+  add_host, choose_password, id_of, send_invitation, log_in, mailed_code, new_agent, new_engineer,
   report_body, storm, this_second, tick, try_login, with_server,
 }
 
@@ -110,5 +110,38 @@ test "one lead is left, even if two remove each other at once" {
       simulate(only: [], () => tasks.map_index(2, i => leads[i].delete("/people/{ids[1 - i]}")))
     expect removals.count(reply => reply.status() == 204) == 1
     expect leads.count(lead => lead.get("/people").status() == 200) == 1
+  })
+}
+
+fn orphans_in(lead: TestClient, host: Str) -> List<Text> {
+  keys = lead.get("/hosts/{host}/keys")
+  List.filled_by(keys.int_at("keys.size"), i => keys.json_at("keys.{i}.orphaned"))
+}
+
+test "a removed lead's keys are shown as orphaned, until they're revoked" {
+  with_server(() => {
+    (lead, other) = (log_in("lead"), second_lead())
+    _ = new_agent(lead, "db1")
+    expect add_host(lead, "db5").int_at("orphaned_keys") == 0
+    made = [lead, other, other].map(maker => maker.post("/hosts/db5/keys", "\{}"))
+    expect orphans_in(lead, "db5") == ["false", "false", "false"]
+
+    expect lead.delete("/people/{id_of("max")}").status() == 204
+    hosts = lead.get("/hosts")
+    expect hosts.int_at("hosts.0.orphaned_keys") == 0 and hosts.int_at("hosts.1.orphaned_keys") == 2
+    expect orphans_in(lead, "db5") == ["false", "true", "true"]
+
+    agent = as_user("db5").with_login(made[1], token_at: "key")
+    expect tick(agent, [("disk", storm)]) == "disk"
+    expect lead.delete("/hosts/db5/keys/{made[1].text_at("id")}").status() == 204
+    expect lead.get("/hosts").int_at("hosts.1.orphaned_keys") == 1
+
+    // Someone who comes back under the same address doesn't adopt the key.
+    engineer = new_engineer(lead, "max")
+    expect engineer.get("/hosts").int_at("hosts.1.orphaned_keys") == 1
+    kill()
+    start([])
+    expect lead.get("/hosts").int_at("hosts.1.orphaned_keys") == 1
+    expect orphans_in(lead, "db5") == ["false", "true"]
   })
 }
