@@ -1,5 +1,9 @@
-import server/scenarios { as_user, count_writes_containing, wait }
-import ./scene { add_host, log_in, new_engineer, with_server }
+import tasks
+import server/scenarios { TestClient, as_user, count_writes_containing, power_loss, start, wait }
+import ./scene {
+  add_host, id_of, log_in, new_engineer, new_lead, report_body, send_invitation, this_second,
+  with_server,
+}
 
 with scenarios
 
@@ -33,5 +37,96 @@ test "neither an engineer, an agent nor an old session alone can make a key" {
     wait(11m)
     expect lead.post("/hosts/db1/keys", "\{}").status() == 403
     expect lead.post("/hosts/db1/keys", `{"password":"lead password"}`).status() == 201
+  })
+}
+
+type Maker = bob | cy | lead
+type Host = db1 | db10
+
+type Step =
+  | make(Maker, Host)
+  | revoke_oldest(Host)
+  | remove(Maker)
+  | invite(Maker)
+  | add_again(Host)
+  | restart
+
+data Made { id: Text, maker: Maker, host: Host, agent: TestClient }
+
+fn make_key(person: TestClient, maker: Maker, host: Host) -> Made? {
+  reply = person.post("/hosts/{host}/keys", "\{}")
+  if reply.status() == 401 { return none }
+  agent = as_user("agent").with_login(reply, token_at: "key")
+  Made { id: reply.text_at("id"), maker, host, agent }
+}
+
+// Each lead begins with a key for each host.
+test "just the working keys whose makers were removed are shown as orphaned" (steps: List<Step>) {
+  set_time_limit(120s)
+  with_server(() => {
+    people = [new_lead("bob"), new_lead("cy"), log_in("lead")]
+    ids = Maker.all.map(maker => id_of(maker.name))
+    lead = people[2]
+    var working = List<Made>(), removed = List<Maker>()
+    for host in Host.all {
+      _ = add_host(lead, host.name)
+      working.extend(Maker.all.filter_map(maker => make_key(people[Int(maker)], maker, host)))
+    }
+
+    for step in steps.first_items(10) {
+      match step {
+        :make(maker, host) => if make_key(people[Int(maker)], maker, host) is some(key) {
+          working.push(key)
+        }
+        :revoke_oldest(host) => if working.find_where(key => key.host == host) is some(at) {
+          expect lead.delete("/hosts/{host}/keys/{working.remove(at).id}").status() == 204
+        }
+        :remove(maker) => if lead.delete("/people/{ids[Int(maker)]}").status() == 204 {
+          removed.push(maker)
+        }
+        :invite(maker) => _ = send_invitation(lead, maker.name)
+        :add_again(host) => {
+          expect lead.delete("/hosts/{host}").status() == 204
+          expect add_host(lead, host.name).int_at("orphaned_keys") == 0
+          working.retain(key => key.host != host)
+        }
+        :restart => {
+          power_loss()
+          start([])
+        }
+      }
+
+      hosts = lead.get("/hosts")
+      for h, host in Host.all {
+        keys = working.filter(key => key.host == host)
+        shown = lead.get("/hosts/{host}/keys")
+        expect hosts.int_at("hosts.{h}.orphaned_keys") == keys.count(key => removed.has(key.maker))
+        expect shown.int_at("keys.size") == keys.size
+        for k, key in keys {
+          expect shown.text_at("keys.{k}.id") == key.id
+          expect shown.json_at("keys.{k}.orphaned") == "{removed.has(key.maker)}"
+        }
+      }
+    }
+
+    for key in working {
+      expect key.agent.post("/reports", report_body(this_second(), [])).status() == 200
+    }
+  })
+}
+
+test "a key that's made just as its maker is removed is either refused or shown as orphaned" {
+  with_server(() => {
+    (lead, bob) = (log_in("lead"), new_lead("bob"))
+    _ = add_host(lead, "db1")
+    path = "/people/{id_of("bob")}"
+    (made, removal) = simulate(only: [], () => {
+      tasks.all(() => bob.post("/hosts/db1/keys", "\{}"), () => lead.delete(path))
+    })
+
+    expect removal.status() == 204 and made.status() is 201 | 401
+    keys = if made.status() == 201 { 1 } else { 0 }
+    expect lead.get("/hosts/db1/keys").int_at("keys.size") == keys
+    expect lead.get("/hosts").int_at("hosts.0.orphaned_keys") == keys
   })
 }

@@ -1,18 +1,11 @@
 import tasks
 import server/scenarios { TestClient, anonymous, as_user, kill, move_clock, start }
 import ./scene {
-  add_host, choose_password, id_of, send_invitation, log_in, mailed_code, new_agent, new_engineer,
+  add_host, choose_password, id_of, send_invitation, log_in, mailed_code, new_agent, new_engineer, new_lead,
   report_body, storm, this_second, tick, try_login, with_server,
 }
 
 with scenarios
-
-// A further lead is added by starting the server with other settings.
-fn second_lead() -> TestClient {
-  kill()
-  start(["LEAD_EMAIL=max@example.com", "LEAD_PASSWORD=max password"])
-  log_in("max")
-}
 
 test "an invited engineer chooses a password, and can't invite anyone" {
   with_server(() => {
@@ -72,7 +65,7 @@ test "a removed engineer is shut out" {
 
 test "removing a lead withdraws their open invitations, and no others" {
   with_server(() => {
-    (lead, other) = (log_in("lead"), second_lead())
+    (lead, other) = (log_in("lead"), new_lead("max"))
     _ = new_engineer(other, "ann")
     withdrawn = mailed_code("bo", () => { _ = send_invitation(other, "bo") })
     kept = mailed_code("cy", () => { _ = send_invitation(lead, "cy") })
@@ -86,7 +79,7 @@ test "removing a lead withdraws their open invitations, and no others" {
 
 test "a host's keys work side by side, and outlast the lead who made them" {
   with_server(() => {
-    (lead, other) = (log_in("lead"), second_lead())
+    (lead, other) = (log_in("lead"), new_lead("max"))
     first = new_agent(other, "db1")
     second = as_user("spare").with_login(other.post("/hosts/db1/keys", "\{}"), token_at: "key")
     expect lead.delete("/people/{id_of("max")}").status() == 204
@@ -102,7 +95,7 @@ test "a host's keys work side by side, and outlast the lead who made them" {
 
 test "one lead is left, even if two remove each other at once" {
   with_server(() => {
-    leads = [log_in("lead"), second_lead()]
+    leads = [log_in("lead"), new_lead("max")]
     ids = [id_of("lead"), id_of("max")]
     expect leads[0].delete("/people/{ids[0]}").status() == 409
 
@@ -120,7 +113,7 @@ fn orphans_in(lead: TestClient, host: Str) -> List<Text> {
 
 test "a removed lead's keys are shown as orphaned, until they're revoked" {
   with_server(() => {
-    (lead, other) = (log_in("lead"), second_lead())
+    (lead, other) = (log_in("lead"), new_lead("max"))
     _ = new_agent(lead, "db1")
     expect add_host(lead, "db5").int_at("orphaned_keys") == 0
     made = [lead, other, other].map(maker => maker.post("/hosts/db5/keys", "\{}"))

@@ -1,8 +1,8 @@
 // Helpers for the tests that run the real server on a simulated network, disk and clock.
 import json
 import server/scenarios {
-  Reply, TestClient, anonymous, as_user, becomes_true, checkpoint, last_as_reply,
-  mail_relay_address, wait,
+  Reply, TestClient, anonymous, as_user, becomes_true, checkpoint, kill, last_as_reply,
+  mail_relay_address, start, wait,
 }
 import ./main
 
@@ -52,6 +52,13 @@ pub fn send_invitation(lead: TestClient, name: Str) -> Reply {
 pub fn new_engineer(lead: TestClient, name: Str) -> TestClient {
   code = mailed_code(name, () => { expect send_invitation(lead, name).status() == 201 })
   expect choose_password(code, "{name} password").status() == 200
+  log_in(name)
+}
+
+// A further lead is added by starting the server with other settings.
+pub fn new_lead(name: Str) -> TestClient {
+  kill()
+  start(["LEAD_EMAIL={name}@example.com", "LEAD_PASSWORD={name} password"])
   log_in(name)
 }
 
