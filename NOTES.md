@@ -33,6 +33,7 @@
 15. `replaced` changes only the lines that it names, on the agent's own host.
 16. A count gives the same result however its number is written.
 17. A report that's refused for its sender's own mistake never makes the service look unhealthy.
+18. Every working key whose maker has been removed is shown as orphaned, and no other is.
 
 ## Other rules
 - A release by hand works at once, records who did it, and keeps the repeat count.

@@ -140,6 +140,14 @@ it's `{at, count, line}` for the latest such report: when it arrived by the serv
 lines it ignored, and the first of their names, cut to 128 characters. Later reports that ignore
 nothing leave it there, so look at `at` to see whether the trouble is over.
 
+**When you remove a lead,** the agent keys that they made go on working, so that no host is left
+unguarded. But anyone who kept one can report for its host, and so keep its real storms from being
+counted. Such a key is *orphaned*, even if its maker's address is invited again. Each host is shown with
+`orphaned_keys`, which is how many of them it has, and each key in its list with `orphaned`.
+- Replace each orphaned key: make a new one, give it to the host's agent, and then revoke the old one.
+- Check `GET /people`, and remove anyone who shouldn't be there. An account that the lead invited stays
+  if its invitation was accepted, and they may have its password.
+
 **Point a monitor at `/healthz`.** A report that the service can't save gets no `mask`, so while its disk
 refuses writes or its memory is full, new storms aren't masked. `/healthz` answers 503 until 10 seconds
 after the last such report, or until a restart, and may be up to a second late. A report that's refused

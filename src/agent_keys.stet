@@ -1,11 +1,12 @@
 // The routes with which leads give out and revoke the keys of hosts' agents. To server/api_keys,
 // each host is a team.
 import error
+import format
 import json { Json }
 import server/account
 import server/api_keys
 import server/http { Created, Reply, Request, Response, Staff }
-import server/members
+import server/members { Members }
 import server/verbs { Verbs }
 import ./state { database }
 
@@ -15,11 +16,26 @@ pub fn add_routes(edit router: http.Router<Text>) {
   router.write("DELETE /hosts/:host/keys/:id", revoke)
 }
 
-data KeyList is Json { keys: List<api_keys.Key> }
+data KeyView is Json { key: format.Flat<api_keys.Key>, orphaned: Bool }
+data KeyList is Json { keys: List<KeyView> }
 
 fn list(_: Staff<Text>, host: Str) -> KeyList {
   _ = error.found(database.state().hosts.get(host))
-  KeyList { keys: api_keys.list(database.members(), :team(host)) }
+  people = database.members()
+  keys = api_keys.list(people, :team(host))
+  KeyList {
+    keys: keys.map(key => KeyView { key: format.Flat(key), orphaned: is_orphaned(key, people) }),
+  }
+}
+
+// Every listed key works, since none expires and a revoked one is deleted.
+pub fn count_orphaned(people: Members, host: Str) -> Int {
+  api_keys.list(people, :team(host)).count(key => is_orphaned(key, people))
+}
+
+// Whether the key's maker has been removed. If their address is invited again, it gets a new id.
+fn is_orphaned(key: api_keys.Key, people: Members) -> Bool {
+  not (key.creator is some(id) and people.get(id) is not none)
 }
 
 data NewKey is Json { label: Text = "", password: account.Password? }

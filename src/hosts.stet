@@ -3,7 +3,9 @@ import error
 import json { Json }
 import server/api_keys
 import server/http { Created, Reply, Request, Response, SignedIn, Staff }
+import server/members { Members }
 import server/verbs { Verbs }
+import ./agent_keys
 import ./names { HostName }
 import ./paging { Wanted }
 import ./state { database, Host, Ignored }
@@ -19,19 +21,34 @@ pub fn add_routes(edit router: http.Router<Text>) {
 data NewHost is Json { name: HostName }
 
 // An old `last_report` shows that the host's agent has stopped, or that its clock is wrong.
-data HostView { name: Text, added_at: Moment, last_report: Moment?, last_ignored: Ignored? }
+data HostView {
+  name: Text,
+  added_at: Moment,
+  last_report: Moment?,
+  last_ignored: Ignored?,
+  orphaned_keys: Int,
+}
+
 HostView is Json { writes_null = true }
 
 data Hosts is Json { hosts: List<HostView>, next: Text? }
 
-fn view(name: Str, host: Host) -> HostView {
+fn view(name: Str, host: Host, people: Members) -> HostView {
   last_report = host.last_second.map(second => Moment.from_seconds(second))
-  HostView { name, added_at: host.added_at, last_report, last_ignored: host.last_ignored }
+  HostView {
+    name,
+    added_at: host.added_at,
+    last_report,
+    last_ignored: host.last_ignored,
+    orphaned_keys: agent_keys.count_orphaned(people, name),
+  }
 }
 
 fn list(_: SignedIn<Text>, request: Request, wanted: Wanted) -> Hosts {
+  people = database.members()
   database.read(request, state => {
-    page = state.hosts.all().page(wanted.from, wanted.limit, (name, host) => view(name, host))
+    page =
+      state.hosts.all().page(wanted.from, wanted.limit, (name, host) => view(name, host, people))
     Hosts { hosts: page.items, next: page.next }
   })
 }
@@ -41,7 +58,7 @@ fn add(lead: Staff<Text>, request: Request, new: NewHost) -> Response {
     if state.hosts.has(new.name) { fail error.conflict("That host exists.", code: "taken") }
     host = Host { added_at: tx.now }
     state.hosts.insert(new.name, host)
-    Created(view(new.name, host)).respond()
+    Created(view(new.name, host, tx.members)).respond()
   })
 }
 

@@ -1,8 +1,8 @@
 import tasks
 import server/scenarios { TestClient, anonymous, as_user, kill, move_clock, start }
 import ./scene {
-  add_host, choose_password, id_of, send_invitation, log_in, mailed_code, new_agent, new_engineer, new_lead,
-  report_body, storm, this_second, tick, try_login, with_server,
+  add_host, choose_password, id_of, send_invitation, log_in, mailed_code, new_agent, new_engineer,
+  new_lead, report_body, storm, this_second, tick, try_login, with_server,
 }
 
 with scenarios
