@@ -242,3 +242,38 @@ test "whatever fails, a line is replaced exactly when its report is counted" {
     expect lead.get(nic).int_at("offenses") == 1 and hold_length(lead.get(nic)) == 30s
   })
 }
+
+type Loss = report | answer
+
+// Reports as README.md advises, sending it again after each loss. Returns the names that are still
+// to be listed.
+fn report_swap(edit agent: Agent, count: Int, swapped: List<Text>, losses: [Loss]) -> List<Text> {
+  second = agent.next_second
+  agent.last_body = report_body(second, [("nic", count)], swapped)
+  for loss in losses {
+    if loss is :answer { _ = agent.client.post("/reports", agent.last_body) }
+  }
+
+  reply = agent.client.post("/reports", agent.last_body)
+  agent.next_second = reply.int_at("last_second") + 1
+  if reply.json_at("counted") == "true" { [] } else { swapped }
+}
+
+test "an agent that loses the answer to a swap doesn't erase the new device's offense" {
+  with_server(() => {
+    lead = log_in("lead")
+    var agent = Agent(lead, "db6")
+    line = "/hosts/db6/lines/nic"
+    _ = agent.report([("nic", 1)])
+    second = agent.next_second
+    swapped = report_swap(edit agent, loud, ["nic"], [:answer])
+
+    repeat = agent.client.post("/reports", agent.last_body)
+    expect repeat.json_at("counted") == "false" and mask_in(repeat) == "nic"
+    expect repeat.int_at("last_second") == second
+
+    expect new_engineer(lead, "ann").post("{line}/release", "").status() == 200
+    expect agent.report([("nic", loud)], swapped) == "nic"
+    expect lead.get(line).int_at("offenses") == 2 and hold_length(lead.get(line)) == 60s
+  })
+}
