@@ -277,3 +277,21 @@ test "an agent that loses the answer to a swap doesn't erase the new device's of
     expect lead.get(line).int_at("offenses") == 2 and hold_length(lead.get(line)) == 60s
   })
 }
+
+// The new device storms in every second, and is released each time. An agent that's behind has
+// numbered its first report from before the host's last, so that one isn't counted.
+test "a swap counts just once, whatever is lost" (reports: List<List<Loss>>, is_behind: Bool) {
+  with_server(() => {
+    lead = log_in("lead")
+    var agent = Agent(lead, "db1"), swapped: List<Text> = ["nic"], storms = 0
+    offend(edit agent, lead, 2)
+    if is_behind { agent.next_second -= 2 }
+
+    for losses in reports.first_items(6) + [[], []] {
+      swapped = report_swap(edit agent, loud, swapped, losses.first_items(3))
+      if lead.post("{nic}/release", "").status() == 200 { storms += 1 }
+    }
+
+    expect storms > 0 and lead.get(nic).int_at("offenses") == storms
+  })
+}
