@@ -107,8 +107,14 @@ quarantine it. It keeps its own policy, its order and any hold that has begun, s
 the new device unmasked at once releases the line or lifts the order. Every line is shown with
 `replaced_at`, which is null or when the latest report that replaced it arrived, by the service's clock.
 If you write an agent:
-- Keep listing the line until a report is answered with `"counted":true`, since one that isn't counted
-  replaces nothing. Then stop, since each counted report that lists it starts it over again.
+- Keep listing the line until a report is counted, since one that isn't replaces nothing. Then stop, since
+  each counted report that lists it starts it over again, and erases the new device's offenses.
+- When an answer is lost, or is a 5xx, send that same report again before the next. If `last_second` is
+  then that report's own second, it was counted, even if this answer says `"counted":false`. So stop
+  listing the line.
+- That only works if no other report had that second, so after the agent restarts, get one answer before
+  you list a line. And once the report is over a minute old it gets `clock_skew`, and only the line's
+  `replaced_at` shows whether it was counted.
 - A name that the host doesn't have when the report arrives is passed over, and one that's listed twice
   counts once.
 - `replaced` may be left out, null or empty. It counts toward the 2 MB, so spread a very long list over

@@ -256,7 +256,9 @@ fn report_swap(edit agent: Agent, count: Int, swapped: List<Text>, losses: [Loss
 
   reply = agent.client.post("/reports", agent.last_body)
   agent.next_second = reply.int_at("last_second") + 1
-  if reply.json_at("counted") == "true" { [] } else { swapped }
+  was_counted = reply.json_at("counted") == "true"
+    or (not losses.is_empty() and reply.int_at("last_second") == second)
+  if was_counted { [] } else { swapped }
 }
 
 test "an agent that loses the answer to a swap doesn't erase the new device's offense" {
