@@ -175,6 +175,22 @@ host's next report is counted whatever its second, because guarding the host com
 late copy of an earlier report, it counts twice. The host goes on from that second, so any late copies
 of the seconds after it count again too.
 
+**Holds and timed orders end by the clock,** so a step of the clocks changes those that are running, and
+nothing warns of it. If the service's clock and a host's go back an hour, a 30 second hold lasts an hour
+longer, and so does a `watch` order, which leaves its line's storms unmasked. If they go forward an hour,
+that hold ends as soon as its line has been quiet for the quiet period, and an order that had under an
+hour left ends with the host's next counted report. So have the clocks slewed and not stepped. After a
+step, an engineer should:
+- If they went back, look at `GET /board` and release the lines that have served their holds and are
+  quiet. Then look at `GET /orders`, and lift each timed order or give it again for the time it has left.
+- If they went forward, give again the timed orders that ended early, which the log names as having run
+  out. Give a `mask` order to any line that was released early and should stay masked.
+
+**`/healthz` can't tell that the service's clock is wrong.** If that's over a minute from the hosts', every
+report gets 400 `clock_skew` and no new storm is masked, but `/healthz` answers 200, as it does when an
+agent's clock is at fault. So monitor the service's clock too, and each host's `last_report`, which stops
+moving.
+
 **A policy** has these six numbers, each from 1 to a billion. A fleet starts with:
 
     {"rate":50000,"capacity":250000,"base_hold_seconds":30,"max_hold_seconds":3600,"quiet_threshold":1000,"quiet_seconds":10}
