@@ -1,10 +1,7 @@
 # Notes
 
 ## Open questions
-- Should replacing a device end its line's hold, or its order? The ticket has the line start over like a
-  new one, which has neither, but it doesn't name rules 4, 5 and 11 to 13, which keep both. So both stay
-  for now. The new device is masked until the old hold is served or an engineer releases the line, and
-  until any `mask` order ends.
+None.
 
 ## Rules that must always hold
 1. A bucket's level never goes below zero or above its capacity.
@@ -80,6 +77,7 @@
   report ends it, but can't forget the line as a spare one.
 - `changed` is also sent when a line with a `mask` order is quarantined or released, though it stays on
   the board. It isn't sent for further storms of a line that's on the board.
+- Replacing a device ends neither its line's hold nor its order.
 - A line that's replaced during a hold keeps the hold and its quiet seconds, and is shown with 0
   offenses. If the new device storms during that hold, it's no offense, like any other storm in a hold.
 - Replacing a line leaves its order whole, with the `storm_seconds` that the old device ran up.
