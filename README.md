@@ -86,7 +86,7 @@ room nor a spare line: it's listed in `ignored`, and the rest of the report stil
 by its exact value, so `9000000`, `9000000.0` and `9.0E6` are the same. In a name in `counts` or
 `replaced`, an escape for half of a surrogate pair, such as `\udcff`, is first read as U+FFFD.
 
-**A report is refused whole,** and none of its storms is masked, if:
+**A report is refused whole,** and gets no `mask`, if:
 - It has no working key (401), or is over 2 MB (413).
 - Its body isn't UTF-8, starts with a byte order mark, or isn't one JSON object. A trailing comma, a
   comment and `NaN` aren't JSON. This and the next five get 400.
@@ -98,7 +98,9 @@ by its exact value, so `9000000`, `9000000.0` and `9.0E6` are the same. In a nam
 - A count isn't a whole number from 0 to 2^63 - 1. It may be in quotes only if it's plain digits and at
   least 2^53.
 - `replaced` is neither null nor a list of strings.
-- The service can't save it (5xx), as when its disk or memory is full (507), or is too busy (429 or 503).
+- Its HTTP is at fault, as when it's malformed, has headers of over 32 KB, stalls for a minute or is for a
+  name that isn't in `HOSTS`.
+- The service can't save it (5xx), as when its disk or memory is full, or is too busy (429 or 503).
 
 **When a device is swapped,** list its line in a report's `replaced`, as in
 `{"second":1799332802,"counts":{},"replaced":["eth0"]}`. The line starts over: `offenses` is 0,
@@ -280,5 +282,7 @@ tuning and a release by hand are accepted, which orders are well formed and that
 later, that lifting an order changes nothing else, which lines the board and `/orders` list and their
 other fields, the live events, and that holds and orders survive crashes and disk faults. So is that
 neither a stranger nor another host's agent can tell from a reply that a line is held, or that someone
-was invited. src/model.tests compares the whole server with a plain model, and src/spare_model.tests
-does that for a host that's nearly full.
+was invited. So are that a count is the same however it's written, which reports are refused, what
+`/healthz` answers, which keys are orphaned, and the advice on lost answers and on steps of the clocks.
+src/model.tests compares the whole server with a plain model, and src/spare_model.tests does that for a
+host that's nearly full.

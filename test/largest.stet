@@ -1,6 +1,7 @@
 // Runs the built server with the largest report that it allows: 10,000 lines with the longest
 // names, all storming at once, and each taking the place of a spare line. Then each line gets an
-// order with the longest reason, and storms again, and last they're all replaced.
+// order with the longest reason, and storms again, and they're all replaced. Last comes the longest
+// count.
 import exec
 import json { Json }
 import web
@@ -93,6 +94,12 @@ fn main() {
     rows.all(row => row.offenses == 0 and row.replaced_at is not none),
     "a line wasn't replaced",
   )
+
+  // One count's digits fill the 2 MB.
+  longest: Text = "\{\"second\":{second + 2},\"counts\":\{\"a\":9{"0".repeat(1_999_000)}e-1998995}}"
+  spelled = new_agent(lead, "db2").post_json<Answer>("/reports", longest)
+  check(spelled.mask == ["a"], "the longest count wasn't read")
+  _ = lead.request("/hosts/db2", web.Request { method: "DELETE" })
 
   _ = lead.request("/hosts/db1", web.Request { method: "DELETE" })
   check(listed(lead, "board").size == 0, "a removed host's line is on the board")
