@@ -68,6 +68,8 @@ test "a malformed report is refused whole, and the service stays healthy" {
 
     unknown = agent.send(`{"nic":900000},"version":"1.2"`)
     expect unknown.status() == 400 and unknown.text_at("error") == "unknown_name"
+    expect unknown.text_at("message") == "version: isn't a known field"
+    expect agent.send("\{},\"{"x".repeat(100_000)}\":1").body.size < 1000
     expect agent.send(`{"a":-1}`).text_at("field") == "counts.a"
     expect agent.send(`{"a":1,"a":1}`).text_at("field") == "counts.a"
     expect agent.send(`{},"replaced":["a",7]`).text_at("field") == "replaced[1]"

@@ -41,8 +41,10 @@ fn read_report(body: [u8]) -> Report {
   var fields = Set<Text>()
   for field in doc.root().entries() {
     if field.name is not "second" | "counts" | "replaced" {
-      unknown = error.bad_request("isn't a known field", code: "unknown_name")
-      fail error.with_field(unknown, field.name)
+      unknown = field.value.error("isn't a known field")
+      fail unknown.copy_path_to(
+        error.bad_request(unknown.reason_as_sentence(), code: "unknown_name")
+      )
     }
 
     if not fields.add(field.name) { fail field.value.error("appears twice") }
