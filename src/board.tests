@@ -1,7 +1,7 @@
 import server/scenarios { anonymous, power_loss, start }
 import ./scene {
-  choose_password, id_of, log_in, mailed_code, new_agent, new_engineer, seconds_to_release, storm,
-  this_second, tick, with_server,
+  Agent, choose_password, id_of, listed, log_in, mailed_code, new_agent, new_engineer,
+  seconds_to_release, storm, this_second, tick, with_server,
 }
 
 with scenarios
@@ -46,6 +46,22 @@ test "the board shows when a hold began, and when it ends" {
     since = json.decode<Moment>(shown.json_at("lines.0.hold.since"))
     expect since.seconds() == second
     expect json.decode<Moment>(shown.json_at("lines.0.hold.until")) == since + 30s
+  })
+}
+
+test "a page has 200 lines, unless it's given a limit from 1 to 1,000" {
+  with_server(() => {
+    lead = log_in("lead")
+    var agent = Agent(lead, "db3")
+    names = List.filled_by(201, i => "v{i.zero_pad(3)}")
+    _ = agent.report(names.map(name => (name[..], 1)))
+
+    lines = "/hosts/db3/lines"
+    expect listed(lead, lines) == names[..200].join(",")
+    rest = "{lines}?from={lead.get(lines).text_at("next")}"
+    expect listed(lead, rest) == "v200" and not lead.get(rest).body.contains(`"next"`)
+    expect listed(lead, "{lines}?limit=1000") == names.join(",")
+    for limit in [0, 1001] { expect lead.get("{lines}?limit={limit}").status() == 400 }
   })
 }
 

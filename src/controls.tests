@@ -3,7 +3,7 @@ import tasks
 import server/scenarios { TestClient }
 import ./policy { first_policy }
 import ./scene {
-  log_in, new_agent, new_engineer, report_body, seconds_to_release, storm, this_second, tick,
+  Agent, log_in, new_agent, new_engineer, report_body, seconds_to_release, storm, this_second, tick,
   with_server,
 }
 
@@ -87,6 +87,27 @@ test "tuning doesn't shorten a hold that has begun" {
     expect lead.put(each("/policy", "/hosts/db1/lines/disk/policy"), json.encode(lax)).status()
       == 200
     expect seconds_to_release(agent) == 31
+  })
+}
+
+test "a higher quiet threshold doesn't make earlier seconds quiet, and a lower one applies to them" {
+  with_server(() => {
+    lead = log_in("lead")
+    var agent = Agent(lead, "db2")
+    line = "/hosts/db2/lines/nic"
+    for count in [900_000, 2000, 2000] { _ = agent.report([("nic", count)]) }
+    expect lead.get(line).int_at("hold.quiet_for_seconds") == 0
+
+    lax = json.encode(Policy { ..first_policy, quiet_threshold: 5000 })
+    expect lead.put("{line}/policy", lax).status() == 200
+    for (count, quiet_for) in [(2000, 1), (0, 2)] {
+      _ = agent.report([("nic", count)])
+      expect lead.get(line).int_at("hold.quiet_for_seconds") == quiet_for
+    }
+
+    expect lead.delete("{line}/policy").status() == 204
+    _ = agent.report([("nic", 0)])
+    expect lead.get(line).int_at("hold.quiet_for_seconds") == 1
   })
 }
 

@@ -2,7 +2,7 @@
 import json
 import tasks
 import server/scenarios { Reply, TestClient, move_clock, power_loss, start, wait }
-import ./policy { first_policy }
+import ./policy { first_policy, Policy }
 import ./scene {
   Agent, give_order, hold_length, id_of, listed, log_in, moment_at, new_agent, new_engineer,
   report_body, this_second, tick, with_server,
@@ -293,5 +293,28 @@ test "whatever fails, an order that was accepted is obeyed, and none is half giv
     stands = lead.get(disk).json_at("order") != "null"
     if given.end is :status(200) { expect stands }
     expect tick(agent.client, []) == if stands { "" } else { "disk" }
+  })
+}
+
+test "giving, replacing and lifting an order leave a line's own policy and its tokens alone" {
+  with_server(() => {
+    lead = log_in("lead")
+    var agent = Agent(lead, "db1")
+    own = json.encode(Policy { ..first_policy, rate: 10, capacity: 100 })
+    expect lead.put("{nic}/policy", own).status() == 200
+    _ = agent.report([("nic", 70)])
+    before = lead.get(nic)
+    expect before.int_at("level") == 40 and before.int_at("capacity") == 100
+    expect before.json_at("own_policy") == own
+
+    for action in ["mask", "watch"] {
+      expect give_order(lead, nic, action).text_at("order.action") == action
+      line = lead.get(nic)
+      expect line.body.replace(line.json_at("order"), "null") == before.body
+    }
+
+    expect lift(lead, nic) == 204 and lead.get(nic).body == before.body
+    expect agent.report([("nic", 49)]) == "" and lead.get(nic).int_at("level") == 1
+    expect agent.report([("nic", 11)]) == "nic"
   })
 }

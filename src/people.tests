@@ -51,6 +51,21 @@ test "an invitation lasts a week" {
   })
 }
 
+test "starting with an engineer's address as the lead's changes neither their role nor password" {
+  with_server(() => {
+    lead = log_in("lead")
+    _ = new_engineer(lead, "ann")
+    start(["LEAD_EMAIL=ann@example.com", "LEAD_PASSWORD=another password"])
+
+    ann = log_in("ann")
+    expect try_login("ann", "another password").status() == 401
+    people = lead.get("/people")
+    expect people.text_at("people.1.name") == "ann@example.com"
+    expect people.text_at("people.1.role") == "engineer"
+    expect add_host(ann, "db1").status() == 403
+  })
+}
+
 test "a removed engineer is shut out" {
   with_server(() => {
     lead = log_in("lead")

@@ -3,7 +3,7 @@ import json
 import server/scenarios { anonymous, wait }
 import ./bucket { Count }
 import ./policy { first_policy, Policy }
-import ./scene { Agent, listed, log_in, mask_in, with_server }
+import ./scene { Agent, listed, log_in, mask_in, new_agent, this_second, with_server }
 
 with scenarios
 
@@ -18,6 +18,18 @@ test "a count may have a point or an exponent" {
     }
 
     expect mask_in(agent.send(`{"big":9.223372036854775807e18}`)) == "big,nic"
+  })
+}
+
+test "a second may have .0 after its digits, and no more" {
+  with_server(() => {
+    lead = log_in("lead")
+    agent = new_agent(lead, "db5")
+    first = this_second() - 30
+    counted = agent.post("/reports", "\{\"second\":{first}.0,\"counts\":\{\"a\":1}}")
+    expect counted.json_at("counted") == "true"
+    refused = agent.post("/reports", "\{\"second\":{first + 1}.00,\"counts\":\{\"b\":1}}")
+    expect refused.status() == 400 and listed(lead, "/hosts/db5/lines") == "a"
   })
 }
 

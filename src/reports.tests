@@ -1,10 +1,10 @@
 import json
 import tasks
-import server/scenarios { anonymous, move_clock, wait }
+import server/scenarios { anonymous, checkpoint, move_clock, wait }
 import ./policy { first_policy }
 import ./scene {
-  log_in, mask_in, new_agent, next_second, report_body, seconds_to_release, storm, this_second,
-  tick, with_server,
+  Agent, give_order, log_in, mask_in, new_agent, next_second, report_body, seconds_to_release,
+  storm, this_second, tick, with_server,
 }
 
 with scenarios
@@ -53,6 +53,17 @@ test "copies of a report that arrive at once count once" {
 
     older = agent.post("/reports", report_body(second - 1, [("nic", storm)]))
     expect older.json_at("counted") == "false" and mask_in(older) == ""
+  })
+}
+
+test "an idempotency key doesn't make a new second's report a repeat" {
+  with_server(() => {
+    agent = new_agent(log_in("lead"), "db4").with_header("idempotency-key", "k1")
+    first = this_second() - 30
+    for index, mask in ["", "nic"] {
+      reply = agent.post("/reports", report_body(first + index, [("nic", 200_000)]))
+      expect reply.json_at("counted") == "true" and mask_in(reply) == mask
+    }
   })
 }
 
@@ -210,7 +221,9 @@ test "a host takes lines up to its 10,000th, from a report or by tuning" {
     counts: List<(Str, Int)> = [("nic", storm), ("usb", storm), ("disk", storm)]
     reply = agent.post("/reports", report_body(this_second() + 1, counts))
     expect mask_in(reply) == "disk,nic" and reply.json_at("ignored") == `["usb"]`
-    expect lead.put("/hosts/db1/lines/usb/policy", policy).status() == 409
+    refused = lead.put("/hosts/db1/lines/usb/policy", policy)
+    expect refused.status() == 409
+    expect refused.text_at("message") == "A host can have at most 10,000 lines."
     expect lead.put("/hosts/db1/lines/nic/policy", policy).status() == 200
     expect tick(new_agent(lead, "db10"), [("usb", storm)]) == "usb"
   })
@@ -259,6 +272,26 @@ test "an agent loses at most one report to its clock" (ticks: List<(Skew, Bool)>
       if is_masked { last_counted = second }
       previous = reply.int_at("last_second")
       expect previous == last_counted
+    }
+  })
+}
+
+test "the log tells of an order that ran out, a quarantine and lines that couldn't be added" {
+  with_server(() => {
+    lead = log_in("lead")
+    var agent = Agent(lead, "db6")
+    since = checkpoint()
+    expect give_order(lead, "/hosts/db6/lines/disk", "watch", 1).status() == 200
+    wait(2s)
+    expect agent.report([("disk", 900_000), ("a/b", 1)]) == "disk"
+
+    wait(1s)
+    for entry in [
+      "the order on line disk of db6 ran out",
+      "quarantined line disk of db6",
+      "couldn't add 1 of the lines that db6 reported",
+    ] {
+      expect since.log_lines().count(line => line.contains(entry)) == 1
     }
   })
 }
