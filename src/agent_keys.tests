@@ -1,7 +1,7 @@
 import tasks
 import server/scenarios { TestClient, as_user, count_writes_containing, power_loss, start, wait }
 import ./scene {
-  add_host, id_of, log_in, new_engineer, new_lead, report_body, send_invitation, this_second,
+  Agent, add_host, id_of, log_in, new_engineer, new_lead, report_body, send_invitation, this_second,
   with_server,
 }
 
@@ -51,12 +51,12 @@ type Step =
   | add_again(Host)
   | restart
 
-data Made { id: Text, maker: Maker, host: Host, agent: TestClient }
+data Made { id: Text, maker: Maker, host: Host, agent: Agent }
 
 fn make_key(person: TestClient, maker: Maker, host: Host) -> Made? {
   reply = person.post("/hosts/{host}/keys", "\{}")
   if reply.status() == 401 { return none }
-  agent = as_user("agent").with_login(reply, token_at: "key")
+  agent = Agent(as_user("agent").with_login(reply, token_at: "key"))
   Made { id: reply.text_at("id"), maker, host, agent }
 }
 
@@ -110,7 +110,7 @@ test "just the working keys whose makers were removed are shown as orphaned" (st
     }
 
     for key in working {
-      expect key.agent.post("/reports", report_body(this_second(), [])).status() == 200
+      expect key.agent.send(report_body(this_second(), [])).status() == 200
     }
   })
 }

@@ -1,7 +1,7 @@
 import server/scenarios { anonymous, power_loss, start }
 import ./scene {
-  Agent, choose_password, id_of, listed, log_in, mailed_code, new_agent, new_engineer,
-  seconds_to_release, storm, this_second, tick, with_server,
+  choose_password, id_of, listed, log_in, mailed_code, new_agent, new_engineer, storm, this_second,
+  with_server,
 }
 
 with scenarios
@@ -10,10 +10,10 @@ test "the board lists just the quarantined lines, in pages, and survives a power
   with_server(() => {
     lead = log_in("lead")
     ann = new_engineer(lead, "ann")
-    (db, web) = (new_agent(lead, "db1"), new_agent(lead, "web1"))
-    _ = tick(web, [("nic", storm)])
-    _ = tick(db, [("disk", storm), ("nic", 60_000)])
-    _ = tick(db, [("nic", 60_000)])
+    var db = new_agent(lead, "db1"), web = new_agent(lead, "web1")
+    _ = web.tick([("nic", storm)])
+    _ = db.tick([("disk", storm), ("nic", 60_000)])
+    _ = db.tick([("nic", 60_000)])
     power_loss()
     start([])
 
@@ -37,10 +37,10 @@ test "the board lists just the quarantined lines, in pages, and survives a power
 test "the board shows when a hold began, and when it ends" {
   with_server(() => {
     lead = log_in("lead")
-    agent = new_agent(lead, "db1")
-    _ = tick(agent, [("disk", storm)])
+    var agent = new_agent(lead, "db1")
+    _ = agent.tick([("disk", storm)])
     second = this_second()
-    _ = tick(agent, [])
+    _ = agent.tick([])
 
     shown = lead.get("/board")
     since = json.decode<Moment>(shown.json_at("lines.0.hold.since"))
@@ -52,9 +52,9 @@ test "the board shows when a hold began, and when it ends" {
 test "a page has 200 lines, unless it's given a limit from 1 to 1,000" {
   with_server(() => {
     lead = log_in("lead")
-    var agent = Agent(lead, "db3")
+    var agent = new_agent(lead, "db3")
     names = List.filled_by(201, i => "v{i.zero_pad(3)}")
-    _ = agent.report(names.map(name => (name[..], 1)))
+    _ = agent.report(names.map(name => (name, 1)))
 
     lines = "/hosts/db3/lines"
     expect listed(lead, lines) == names[..200].join(",")
@@ -69,7 +69,7 @@ test "a line whose name has punctuation can be looked up" {
   with_server(() => {
     lead = log_in("lead")
     name = each("PCIe PME", "ahci[0000:00:17.0]", "a%2Fb?#;", "...", " ")
-    _ = tick(new_agent(lead, "db1"), [(name, 0)])
+    _ = new_agent(lead, "db1").tick([(name, 0)])
     expect lead.get("/hosts/db1/lines/{name.percent_encode()}").text_at("line") == name
   })
 }
@@ -77,17 +77,17 @@ test "a line whose name has punctuation can be looked up" {
 test "a watcher hears when a line is held or released, and not of other reports" {
   with_server(() => {
     lead = log_in("lead")
-    agent = new_agent(lead, "db1")
+    var agent = new_agent(lead, "db1")
     live = lead.stream("/board/events")
     expect live.read_for(2s).size == 1
 
-    _ = tick(agent, [("nic", 60_000)])
+    _ = agent.tick([("nic", 60_000)])
     expect live.read_for(2s).is_empty()
 
-    _ = tick(agent, [("disk", storm)])
+    _ = agent.tick([("disk", storm)])
     expect live.read_for(2s).size == 1 and lead.get("/board").int_at("lines.size") == 1
 
-    _ = seconds_to_release(agent)
+    _ = agent.seconds_to_release()
     expect live.read_for(2s).size == 1 and lead.get("/board").int_at("lines.size") == 0
   })
 }
@@ -95,13 +95,13 @@ test "a watcher hears when a line is held or released, and not of other reports"
 test "a watcher hears when one line replaces another, and when a held line's host is removed" {
   with_server(() => {
     lead = log_in("lead")
-    agent = new_agent(lead, "db1")
-    _ = tick(agent, [("disk", storm)])
-    for _ in 0..30 { _ = tick(agent, []) }
+    var agent = new_agent(lead, "db1")
+    _ = agent.tick([("disk", storm)])
+    for _ in 0..30 { _ = agent.tick([]) }
     live = lead.stream("/board/events")
     _ = live.next(500ms)
 
-    expect tick(agent, [("nic", storm)]) == "nic"
+    expect agent.tick([("nic", storm)]) == "nic"
     expect live.read_for(2s).size == 1
     expect lead.delete("/hosts/db1").status() == 204
     expect live.read_for(2s).size == 1
@@ -110,7 +110,7 @@ test "a watcher hears when one line replaces another, and when a held line's hos
 
 test "neither a stranger nor an agent sees the board" {
   with_server(() => {
-    for client in [anonymous(), new_agent(log_in("lead"), "db1")] {
+    for client in [anonymous(), new_agent(log_in("lead"), "db1").client] {
       expect client.get("/board").status() == 401
       expect client.stream("/board/events").response.status() == 401
     }
@@ -120,12 +120,13 @@ test "neither a stranger nor an agent sees the board" {
 test "a watcher who is removed hears nothing more" {
   with_server(() => {
     lead = log_in("lead")
-    (ann, agent) = (new_engineer(lead, "ann"), new_agent(lead, "db1"))
+    ann = new_engineer(lead, "ann")
+    var agent = new_agent(lead, "db1")
     live = ann.stream("/board/events")
     expect live.read_for(2s).size == 1
 
     expect lead.delete("/people/{id_of("ann")}").status() == 204
-    _ = tick(agent, [("disk", storm)])
+    _ = agent.tick([("disk", storm)])
     expect live.next(2s).end is :truncated
   })
 }
@@ -133,7 +134,8 @@ test "a watcher who is removed hears nothing more" {
 test "a watcher whose session has ended hears nothing more" {
   with_server(() => {
     lead = log_in("lead")
-    (ann, agent) = (new_engineer(lead, "ann"), new_agent(lead, "db1"))
+    ann = new_engineer(lead, "ann")
+    var agent = new_agent(lead, "db1")
     code = mailed_code("ann", () => {
       _ = anonymous().post("/forgot", `{"name":"ann@example.com"}`)
     })
@@ -149,7 +151,7 @@ test "a watcher whose session has ended hears nothing more" {
     }
 
     expect ann.get("/board").status() == 401
-    _ = tick(agent, [("disk", storm)])
+    _ = agent.tick([("disk", storm)])
     expect live.next(2s).end is :truncated
   })
 }
@@ -157,12 +159,12 @@ test "a watcher whose session has ended hears nothing more" {
 test "logging out ends that session's events, and not those of the person's other one" {
   with_server(() => {
     (leaving, staying) = (log_in("lead"), log_in("lead"))
-    agent = new_agent(staying, "db1")
+    var agent = new_agent(staying, "db1")
     (ended, live) = (leaving.stream("/board/events"), staying.stream("/board/events"))
     expect ended.read_for(2s).size == 1 and live.read_for(2s).size == 1
 
     expect leaving.post("/logout", "").status() == 204
-    _ = tick(agent, [("disk", storm)])
+    _ = agent.tick([("disk", storm)])
     expect ended.next(2s).end is :truncated
     expect live.read_for(2s).size == 1
   })

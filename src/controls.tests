@@ -3,8 +3,7 @@ import tasks
 import server/scenarios { TestClient }
 import ./policy { first_policy }
 import ./scene {
-  Agent, log_in, new_agent, new_engineer, report_body, seconds_to_release, storm, this_second, tick,
-  with_server,
+  log_in, loud, new_agent, new_engineer, report_body, storm, this_second, with_server,
 }
 
 with scenarios
@@ -16,21 +15,22 @@ fn release_disk(client: TestClient) -> Int {
 test "a release by hand works at once, is recorded, and doesn't forgive the offense" {
   with_server(() => {
     lead = log_in("lead")
-    (ann, agent) = (new_engineer(lead, "ann"), new_agent(lead, "db1"))
+    ann = new_engineer(lead, "ann")
+    var agent = new_agent(lead, "db1")
     expect release_disk(ann) == 404
-    _ = tick(agent, [("disk", storm), ("nic", storm)])
+    _ = agent.tick([("disk", storm), ("nic", storm)])
     live = lead.stream("/board/events")
     _ = live.next(2s)
 
-    expect release_disk(agent) == 401
+    expect release_disk(agent.client) == 401
     expect release_disk(ann) == 200
     expect live.read_for(2s).size == 1
     expect lead.get("/hosts/db1/lines/disk").text_at("last_release.by") == "ann@example.com"
 
     // Its bucket is full again, so it takes a whole storm to be held a second time.
-    expect tick(agent, [("disk", storm - 1)]) == "nic"
-    expect tick(agent, [("disk", storm)]) == "disk,nic"
-    expect seconds_to_release(agent) == 61
+    expect agent.tick([("disk", storm - 1)]) == "nic"
+    expect agent.tick([("disk", storm)]) == "disk,nic"
+    expect agent.seconds_to_release() == 61
     expect lead.get("/hosts/db1/lines/disk").json_at("last_release.by") == "null"
   })
 }
@@ -38,14 +38,14 @@ test "a release by hand works at once, is recorded, and doesn't forgive the offe
 test "a release by hand fills the bucket to the line's own capacity" {
   with_server(() => {
     lead = log_in("lead")
-    agent = new_agent(lead, "db1")
+    var agent = new_agent(lead, "db1")
     own = Policy { ..first_policy, capacity: each(20, 1_000_000) }
     _ = lead.put("/hosts/db1/lines/disk/policy", json.encode(own))
     draining = own.capacity + own.rate
-    expect tick(agent, [("disk", draining)]) == "disk"
+    expect agent.tick([("disk", draining)]) == "disk"
 
     expect lead.post("/hosts/db1/lines/disk/release", "").int_at("level") == own.capacity
-    expect tick(agent, [("disk", draining - 1)]) == ""
+    expect agent.tick([("disk", draining - 1)]) == ""
   })
 }
 
@@ -53,7 +53,7 @@ test "when two people release a line at once, one of them does it" {
   with_server(() => {
     lead = log_in("lead")
     people = [new_engineer(lead, "ann"), log_in("lead")]
-    _ = tick(new_agent(lead, "db1"), [("disk", storm)])
+    _ = new_agent(lead, "db1").tick([("disk", storm)])
     statuses = simulate(only: [], () => tasks.map_index(2, i => release_disk(people[i])))
     expect statuses.sorted() == [200, 409]
   })
@@ -62,40 +62,41 @@ test "when two people release a line at once, one of them does it" {
 test "a line follows its own policy if it has one, and otherwise the fleet's" {
   with_server(() => {
     lead = log_in("lead")
-    (ann, agent) = (new_engineer(lead, "ann"), new_agent(lead, "db1"))
+    ann = new_engineer(lead, "ann")
+    var agent = new_agent(lead, "db1")
     expect ann.get("/policy").body == json.encode(first_policy)
     expect ann.put("/hosts/db2/lines/nic/policy", json.encode(first_policy)).status() == 404
     expect ann.put("/hosts/db1/lines/nic/policy", json.encode(first_policy)).status() == 200
 
     strict = json.encode(Policy { ..first_policy, rate: 10, capacity: 20 })
     expect ann.put("/policy", strict).status() == 200 and lead.get("/policy").body == strict
-    expect tick(agent, [("disk", 30), ("nic", 30)]) == "disk"
+    expect agent.tick([("disk", 30), ("nic", 30)]) == "disk"
 
     expect ann.delete("/hosts/db1/lines/nic/policy").status() == 204
     nic = ann.get("/hosts/db1/lines/nic")
     expect nic.int_at("level") == 20 and nic.int_at("capacity") == 20
-    expect tick(agent, [("nic", 30)]) == "disk,nic"
+    expect agent.tick([("nic", 30)]) == "disk,nic"
   })
 }
 
 test "tuning doesn't shorten a hold that has begun" {
   with_server(() => {
     lead = log_in("lead")
-    agent = new_agent(lead, "db1")
-    _ = tick(agent, [("disk", storm)])
+    var agent = new_agent(lead, "db1")
+    _ = agent.tick([("disk", storm)])
     lax = Policy { ..first_policy, base_hold_seconds: 1, max_hold_seconds: 1, quiet_seconds: 1 }
     expect lead.put(each("/policy", "/hosts/db1/lines/disk/policy"), json.encode(lax)).status()
       == 200
-    expect seconds_to_release(agent) == 31
+    expect agent.seconds_to_release() == 31
   })
 }
 
 test "a higher quiet threshold doesn't make earlier seconds quiet, and a lower one applies to them" {
   with_server(() => {
     lead = log_in("lead")
-    var agent = Agent(lead, "db2")
+    var agent = new_agent(lead, "db2")
     line = "/hosts/db2/lines/nic"
-    for count in [900_000, 2000, 2000] { _ = agent.report([("nic", count)]) }
+    for count in [loud, 2000, 2000] { _ = agent.report([("nic", count)]) }
     expect lead.get(line).int_at("hold.quiet_for_seconds") == 0
 
     lax = json.encode(Policy { ..first_policy, quiet_threshold: 5000 })
@@ -142,8 +143,8 @@ test "any line that can be masked can be seen, tuned and released" (spellings: L
   with_server(() => {
     lead = log_in("lead")
     names = Set.of(spellings.first_items(10).map(pieces => spell(pieces))).keys()
-    body = report_body(this_second(), names.map(name => (name[..], storm)))
-    reply = new_agent(lead, "db1").post("/reports", body)
+    body = report_body(this_second(), names.map(name => (name, storm)))
+    reply = new_agent(lead, "db1").send(body)
 
     for name in json.decode<List<Text>>(reply.json_at("mask")) {
       path = "/hosts/db1/lines/{name.percent_encode()}"

@@ -1,22 +1,18 @@
 // A host with 10,000 lines, where a new line can only take the place of a spare one.
 import json
 import tasks
-import server/scenarios { Reply, TestClient, wait }
+import server/scenarios { TestClient, wait }
 import ./policy { first_policy }
-import ./scene { give_order, log_in, mask_in, new_agent, report_body, this_second, with_server }
+import ./scene {
+  give_order, log_in, loud, mask_in, new_agent, report_body, this_second, with_server,
+}
 
 with scenarios
-
-const loud = 900_000
 
 fn name_of(index: Int) -> Text { "v{index.zero_pad(4)}" }
 
 fn ten_thousand(count: Int = 1) -> List<(Text, Int)> {
   List.filled_by(10_000, index => (name_of(index), count))
-}
-
-fn send(agent: TestClient, second: Int, counts: List<(Text, Int)>) -> Reply {
-  agent.post("/reports", report_body(second, counts.map(((name, count)) => (name[..], count))))
 }
 
 fn tune(person: TestClient, host: Str, line: Str) -> Int {
@@ -54,19 +50,21 @@ test "a new line takes the first spare line's place, from a report that counts o
     lead = log_in("lead")
     agent = new_agent(lead, "db1")
     now = this_second()
-    _ = send(agent, now - 30, ten_thousand())
-    expect send(agent, now - 29, [("new", loud)]).body == answer(true, ["new"], [], now - 29)
+    _ = agent.send(report_body(now - 30, ten_thousand()))
+    expect agent.send(report_body(now - 29, [("new", loud)])).body
+      == answer(true, ["new"], [], now - 29)
     expect status_of(lead, "db1", "v0000") == 404 and status_of(lead, "db1", "v0001") == 200
     expect lines_of(lead, "db1").size == 10_000
     expect lead.get("/hosts").json_at("hosts.0.last_ignored") == "null"
 
-    expect send(agent, now - 29, [("other", loud)]).body == answer(false, ["new"], [], now - 29)
+    expect agent.send(report_body(now - 29, [("other", loud)])).body
+      == answer(false, ["new"], [], now - 29)
     expect status_of(lead, "db1", "v0001") == 200 and status_of(lead, "db1", "other") == 404
 
     expect tune(lead, "db1", "gpu0") == 200
     expect status_of(lead, "db1", "v0001") == 404 and status_of(lead, "db1", "v0002") == 200
 
-    _ = send(new_agent(lead, "db10"), now - 30, ten_thousand(loud))
+    _ = new_agent(lead, "db10").report(ten_thousand(loud))
     expect tune(lead, "db10", "gpu0") == 409
   })
 }
@@ -79,11 +77,11 @@ test "a line isn't spare if it's held, has offended, has spent tokens, is tuned 
     now = this_second()
     var counts = ten_thousand()
     for index, count in [loud, loud, 200_000] { counts[index].1 = count }
-    _ = send(agent, now - 30, counts)
+    _ = agent.send(report_body(now - 30, counts))
     expect lead.post("/hosts/db2/lines/v0001/release", "").status() == 200
     expect tune(lead, "db2", "v0003") == 200
 
-    reply = send(agent, now - 29, [("v0004", 0), ("a", 1), ("b", 1)])
+    reply = agent.send(report_body(now - 29, [("v0004", 0), ("a", 1), ("b", 1)]))
     expect reply.body == answer(true, ["v0000"], [], now - 29)
     kept = counts.map(((name, _)) => name).filter(name => name != "v0005" and name != "v0006")
     expect lines_of(lead, "db2") == ["a", "b"] + kept
@@ -98,15 +96,16 @@ test "an order makes room as tuning does, and its line isn't spare" {
     lead = log_in("lead")
     agent = new_agent(lead, "db5")
     now = this_second()
-    _ = send(agent, now - 30, ten_thousand())
+    _ = agent.send(report_body(now - 30, ten_thousand()))
     expect give_order(lead, "/hosts/db5/lines/v0000", "watch").status() == 200
     expect give_order(lead, "/hosts/db5/lines/gpu0", "mask").status() == 200
     expect status_of(lead, "db5", "v0001") == 404
 
-    expect send(agent, now - 29, [("new", 1)]).body == answer(true, ["gpu0"], [], now - 29)
+    expect agent.send(report_body(now - 29, [("new", 1)])).body
+      == answer(true, ["gpu0"], [], now - 29)
     expect ["v0002", "v0000", "gpu0"].map(line => status_of(lead, "db5", line)) == [404, 200, 200]
 
-    _ = send(new_agent(lead, "db10"), now - 30, ten_thousand(loud))
+    _ = new_agent(lead, "db10").report(ten_thousand(loud))
     expect give_order(lead, "/hosts/db10/lines/gpu0", "mask").status() == 409
     expect give_order(lead, "/hosts/db10/lines/v0000", "mask").status() == 200
   })
@@ -118,13 +117,13 @@ test "the report that ends an order can't forget its line, but the next one can"
     lead = log_in("lead")
     agent = new_agent(lead, "db1")
     now = this_second()
-    _ = send(agent, now - 30, ten_thousand())
+    _ = agent.send(report_body(now - 30, ten_thousand()))
     _ = give_order(lead, "/hosts/db1/lines/v0000", "mask", 1)
     wait(2s)
 
-    expect mask_in(send(agent, now - 29, [("x", 1)])) == ""
+    expect mask_in(agent.send(report_body(now - 29, [("x", 1)]))) == ""
     expect status_of(lead, "db1", "v0000") == 200 and status_of(lead, "db1", "v0001") == 404
-    _ = send(agent, now - 28, [("y", 1)])
+    _ = agent.send(report_body(now - 28, [("y", 1)]))
     expect status_of(lead, "db1", "v0000") == 404
   })
 }
@@ -137,16 +136,16 @@ test "the report that replaces a line can't forget it, but the next one can" {
     now = this_second()
     var counts = ten_thousand()
     for index in 0..2 { counts[index].1 = loud }
-    _ = send(agent, now - 30, counts)
+    _ = agent.send(report_body(now - 30, counts))
     expect lead.post("/hosts/db1/lines/v0001/release", "").status() == 200
 
     // One is held, one has offended and one was spare.
     names: List<Text> = ["v0000", "v0001", "v0002"]
-    reply = agent.post("/reports", report_body(now - 29, [("x", 1)], names))
+    reply = agent.send(report_body(now - 29, [("x", 1)], names))
     expect reply.body == answer(true, ["v0000"], [], now - 29)
     expect lines_of(lead, "db1").first_items(4) == names + ["v0004"]
 
-    expect mask_in(send(agent, now - 28, [("y", 1), ("z", 1)])) == "v0000"
+    expect mask_in(agent.send(report_body(now - 28, [("y", 1), ("z", 1)]))) == "v0000"
     expect lines_of(lead, "db1").first_items(2) == ["v0000", "v0004"]
   })
 }
@@ -157,10 +156,10 @@ test "new lines are added in the report's order, until no line is spare" {
     lead = log_in("lead")
     agent = new_agent(lead, "db3")
     now = this_second()
-    _ = send(agent, now - 30, ten_thousand())
+    _ = agent.send(report_body(now - 30, ten_thousand()))
 
     others = ten_thousand().filter(((name, _)) => name != "v0007")
-    reply = send(agent, now - 29, [("x", loud), ("y", loud)] + others)
+    reply = agent.send(report_body(now - 29, [("x", loud), ("y", loud)] + others))
     expect reply.body == answer(true, ["x"], ["y"], now - 29)
     expect status_of(lead, "db3", "v0007") == 404
     listed = lead.get("/hosts")
@@ -175,14 +174,15 @@ test "nothing is forgotten for a name that can't be used, or by a request that's
     lead = log_in("lead")
     agent = new_agent(lead, "db1")
     now = this_second()
-    _ = send(agent, now - 30, ten_thousand())
+    _ = agent.send(report_body(now - 30, ten_thousand()))
 
-    expect send(agent, now - 29, [("a/b", loud)]).body == answer(true, [], ["a/b"], now - 29)
-    expect send(agent, now + 3600, [("new", loud)]).status() == 400
-    expect send(agent, now, [("new", loud), ("other", -1)]).status() == 400
+    expect agent.send(report_body(now - 29, [("a/b", loud)])).body
+      == answer(true, [], ["a/b"], now - 29)
+    expect agent.send(report_body(now + 3600, [("new", loud)])).status() == 400
+    expect agent.send(report_body(now, [("new", loud), ("other", -1)])).status() == 400
     expect lead.put("/hosts/db1/lines/new/policy", `{"rate":5}`).status() == 400
     expect tune(lead, "db1", "a".repeat(129)) == 404
-    expect tune(agent, "db1", "new") == 401
+    expect tune(agent.client, "db1", "new") == 401
     expect lines_of(lead, "db1") == ten_thousand().map(((name, _)) => name)
   })
 }
@@ -195,10 +195,13 @@ test "when a report and an engineer want the last spare line's place, one of the
     now = this_second()
     var counts = ten_thousand(200_000)
     counts[7].1 = 0
-    _ = send(agent, now - 30, counts)
+    _ = agent.send(report_body(now - 30, counts))
 
     (reported, tuned) = simulate(only: [], () => {
-      tasks.all(() => send(agent, now - 29, [("nic", loud)]), () => tune(lead, "db1", "gpu0"))
+      tasks.all(
+        () => agent.send(report_body(now - 29, [("nic", loud)])),
+        () => tune(lead, "db1", "gpu0"),
+      )
     })
 
     expect (mask_in(reported), tuned) == ("nic", 409) or (mask_in(reported), tuned) == ("", 200)

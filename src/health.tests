@@ -4,7 +4,8 @@ import server/scenarios {
   DiskFault, Reply, anonymous, checkpoint, kill, move_clock, set_disk_fault, start, wait, write,
 }
 import ./scene {
-  Agent, add_host, log_in, mask_in, new_agent, report_body, storm, this_second, with_server,
+  Agent, add_host, log_in, loud, mask_in, new_agent, raw_body, report_body, storm, this_second,
+  with_server,
 }
 
 with scenarios
@@ -14,15 +15,16 @@ fn health() -> Int { anonymous().get("/healthz").status() }
 test "the service is unhealthy for ten seconds after it couldn't save a report" {
   with_server(() => {
     lead = log_in("lead")
-    var agent = Agent(lead, "db4")
+    agent = new_agent(lead, "db4")
+    body = report_body(this_second(), [("nic", loud)])
     set_disk_fault(:full)
-    expect agent.send(`{"nic":900000}`).status() == 507
+    expect agent.send(body).status() == 507
     refused_at = checkpoint().at
     wait(2s)
     expect health() == 503 and lead.get("/board").status() == 200
 
     set_disk_fault(:ok)
-    retry = agent.client.post("/reports", agent.last_body)
+    retry = agent.send(body)
     expect retry.json_at("counted") == "true" and mask_in(retry) == "nic"
     for (after_ms, status) in [(5000, 503), (9900, 503), (11_000, 200), (12_000, 200)] {
       wait(Duration.from_ms(refused_at + after_ms - checkpoint().at))
@@ -48,14 +50,14 @@ table Disk | fault: DiskFault {
   failing  | :error
 }
 
-fn send_mistake(edit agent: Agent, mistake: Mistake) -> Reply {
+fn send_mistake(agent: Agent, mistake: Mistake) -> Reply {
   match mistake {
-    :bad_count => agent.send(`{"nic":-1}`)
-    :unknown_field => agent.send(`{},"version":1`)
-    :not_json => agent.send(`{"nic":`)
-    :too_large => agent.send("\{}{" ".repeat(2_000_000)}")
-    :wrong_clock => agent.client.post("/reports", report_body(this_second() + 3600, []))
-    :no_key => anonymous().post("/reports", report_body(this_second(), []))
+    :bad_count => agent.send(raw_body(`{"nic":-1}`))
+    :unknown_field => agent.send(raw_body(`{},"version":1`))
+    :not_json => agent.send(raw_body(`{"nic":`))
+    :too_large => agent.send(raw_body("\{}{" ".repeat(2_000_000)}"))
+    :wrong_clock => agent.send(report_body(this_second() + 3600, []))
+    :no_key => Agent(anonymous()).send(report_body(this_second(), []))
   }
 }
 
@@ -71,18 +73,18 @@ fn on_disk(disk: Disk, call: fn() -> Reply) -> Reply {
 test "the service is unhealthy just when it has lately failed a report" (steps: List<Step>) {
   with_server(() => {
     lead = log_in("lead")
-    var agent = Agent(lead, "db1")
+    agent = new_agent(lead, "db1")
     var since_failure: Duration? = none
     for index, step in steps.first_items(12) {
       var pause = 1s
       match step {
         :report(disk) => {
           body = report_body(this_second(), [("nic", storm)])
-          status = on_disk(disk, () => agent.client.post("/reports", body)).status()
+          status = on_disk(disk, () => agent.send(body)).status()
           if status != 200 { since_failure = 0s }
         }
         :mistake(mistake, disk) => {
-          status = on_disk(disk, () => send_mistake(edit agent, mistake)).status()
+          status = on_disk(disk, () => send_mistake(agent, mistake)).status()
 
           // While syncs are failing, the store may refuse a report before its clock is looked at.
           if mistake is :wrong_clock and disk is :failing and status == 503 {
@@ -115,7 +117,7 @@ test "every monitor hears of it when several agents' reports can't be saved at o
     agents = ["db1", "db2", "db3"].map(host => new_agent(lead, host))
     body = report_body(this_second(), [("nic", storm)])
     set_disk_fault(each(DiskFault.full, :error))
-    replies = simulate(only: [], () => tasks.map(agents, agent => agent.post("/reports", body)))
+    replies = simulate(only: [], () => tasks.map(agents, agent => agent.send(body)))
     expect replies.all(reply => reply.status() >= 500)
 
     wait(1s)
@@ -125,12 +127,12 @@ test "every monitor hears of it when several agents' reports can't be saved at o
 
 test "a wrong clock doesn't prolong the trouble that a full disk began" {
   with_server(() => {
-    var agent = Agent(log_in("lead"), "db1")
+    agent = new_agent(log_in("lead"), "db1")
     set_disk_fault(:full)
-    expect agent.send(`{"nic":900000}`).status() == 507
+    expect agent.send(report_body(this_second(), [("nic", loud)])).status() == 507
     for _ in 0..11 {
       wait(1s)
-      expect send_mistake(edit agent, :wrong_clock).status() == 400
+      expect send_mistake(agent, :wrong_clock).status() == 400
     }
 
     expect health() == 200

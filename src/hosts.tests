@@ -1,7 +1,7 @@
 import tasks
 import server/scenarios { anonymous, kill, start, wait }
 import ./scene {
-  add_host, log_in, new_agent, next_second, report_body, storm, this_second, tick, with_server,
+  add_host, log_in, loud, new_agent, next_second, report_body, storm, this_second, with_server,
 }
 
 with scenarios
@@ -23,7 +23,7 @@ test "the list of hosts shows when each last reported" {
   with_server(() => {
     lead = log_in("lead")
     _ = add_host(lead, "db2")
-    _ = tick(new_agent(lead, "db1"), [])
+    _ = new_agent(lead, "db1").tick([])
     listed = lead.get("/hosts")
     expect listed.text_at("hosts.0.last_report") == "{Moment.from_seconds(this_second())}"
     expect listed.json_at("hosts.1.last_report") == "null"
@@ -37,10 +37,10 @@ test "a removed host's lines and keys go with it, even if it's reporting" {
   with_server(() => {
     lead = log_in("lead")
     agent = new_agent(lead, "db1")
-    _ = tick(new_agent(lead, "db10"), [("disk", storm)])
+    _ = new_agent(lead, "db10").tick([("disk", storm)])
     body = report_body(this_second(), [("disk", storm)])
     (reported, removed) = simulate(only: [], () => {
-      tasks.all(() => agent.post("/reports", body), () => lead.delete("/hosts/db1"))
+      tasks.all(() => agent.send(body), () => lead.delete("/hosts/db1"))
     })
 
     expect removed.status() == 204 and reported.status() is 200 | 401 | 403
@@ -50,7 +50,7 @@ test "a removed host's lines and keys go with it, even if it's reporting" {
 
     // A new host with the same name doesn't bring the old key back.
     expect add_host(lead, "db1").status() == 201
-    expect agent.post("/reports", body).status() == 401
+    expect agent.send(body).status() == 401
   })
 }
 
@@ -61,10 +61,10 @@ test "a host is shown with the latest report that ignored a line, even after a r
     agent = new_agent(lead, "db4")
     next_second()
     now = this_second()
-    counts: List<(Str, Int)> = [("gpu/mmu", 900_000), ("eth0", 1), ("a/b", 1)]
-    _ = agent.post("/reports", report_body(now - 2, counts))
+    counts: List<(Text, Int)> = [("gpu/mmu", loud), ("eth0", 1), ("a/b", 1)]
+    _ = agent.send(report_body(now - 2, counts))
     wait(5s)
-    _ = agent.post("/reports", report_body(now - 1, [("eth0", 1)]))
+    _ = agent.send(report_body(now - 1, [("eth0", 1)]))
     kill()
     start([])
 
@@ -74,7 +74,7 @@ test "a host is shown with the latest report that ignored a line, even after a r
     expect json.decode<Moment>(listed.json_at("hosts.0.last_ignored.at")).seconds() == now
     expect listed.json_at("hosts.1.last_ignored") == "null"
 
-    _ = agent.post("/reports", report_body(now, [("é".repeat(200), 1)]))
+    _ = agent.send(report_body(now, [("é".repeat(200), 1)]))
     later = lead.get("/hosts")
     expect later.int_at("hosts.0.last_ignored.count") == 1
     expect later.text_at("hosts.0.last_ignored.line") == "é".repeat(128)

@@ -7,7 +7,7 @@ import server/two_worlds
 import ./policy { first_policy, Policy }
 import ./scene {
   give_order, id_of, log_in, mailed_code, new_agent, new_engineer, report_body, send_invitation,
-  storm, this_second, tick, try_login, with_server,
+  storm, this_second, try_login, with_server,
 }
 
 with scenarios
@@ -17,8 +17,8 @@ fn set_up(name: Str) -> Customer {
   lead = log_in("lead")
   engineer = new_engineer(lead, name)
   leaver = new_engineer(lead, "{name}-leaver")
-  agent = new_agent(lead, name)
-  _ = tick(agent, [("{name}-disk", storm), ("{name}-nic", storm), ("{name}-usb", 0)])
+  var agent = new_agent(lead, name)
+  _ = agent.tick([("{name}-disk", storm), ("{name}-nic", storm), ("{name}-usb", 0)])
   _ = engineer.post("/hosts/{name}/lines/{name}-nic/release", "")
   _ = engineer.put("/hosts/{name}/lines/{name}-nic/policy", json.encode(first_policy))
   _ = give_order(engineer, "/hosts/{name}/lines/{name}-nic", "mask")
@@ -29,14 +29,14 @@ fn set_up(name: Str) -> Customer {
   _ = lead.delete("/people/{id_of("{name}-leaver")}")
 
   Customer {
-    people: [lead, engineer, agent],
+    people: [lead, engineer, agent.client],
     refused: [
       (engineer, "/people/*"),
       (engineer, "POST /hosts"),
       (engineer, "DELETE /hosts/:host"),
       (engineer, "/hosts/:host/keys/*"),
       (engineer, "/reports"),
-      (agent, "/* except /reports /login /forgot /reset /healthz"),
+      (agent.client, "/* except /reports /login /forgot /reset /healthz"),
       (leaver, "/* except /login /forgot /reset /healthz"),
     ],
   }
@@ -54,15 +54,16 @@ test "no sequence of requests breaks a rule, panics or gets a 500" (seed: reques
 test "neither a stranger nor another host's agent can tell that a line is quarantined" {
   two_worlds.run(with_server, worlds => {
     lead = log_in("lead")
-    (db, web) = (new_agent(lead, "db1"), new_agent(lead, "web1"))
+    db = new_agent(lead, "db1")
+    var web = new_agent(lead, "web1")
     second = this_second()
     _ = worlds.secretly_either(
       owner: lead,
-      outsiders: [web, anonymous()],
-      () => db.post("/reports", report_body(second, [("disk", storm)])),
-      () => db.post("/reports", report_body(second, [("disk", 0)])),
+      outsiders: [web.client, anonymous()],
+      () => db.send(report_body(second, [("disk", storm)])),
+      () => db.send(report_body(second, [("disk", 0)])),
     )
-    _ = tick(web, [("disk", 0), ("nic", storm)])
+    _ = web.tick([("disk", 0), ("nic", storm)])
     worlds.also_get(["/hosts/db1/lines/disk"])
   })
 }
@@ -70,16 +71,18 @@ test "neither a stranger nor another host's agent can tell that a line is quaran
 test "neither a stranger nor an agent can tell who has been invited" {
   two_worlds.run(with_server, worlds => {
     lead = log_in("lead")
-    agent = new_agent(lead, "db1")
+    var agent = new_agent(lead, "db1")
     _ = worlds.secretly(
       owner: lead,
-      outsiders: [agent, anonymous()],
+      outsiders: [agent.client, anonymous()],
       () => send_invitation(lead, "ann"),
     )
     _ = anonymous().post("/forgot", `{"name":"ann@example.com"}`)
     _ = try_login("ann", "a guessed password")
-    _ = tick(agent, [("disk", storm)])
-    for outsider in [agent, anonymous()] { _ = outsider.post("/hosts/db1/lines/disk/release", "") }
+    _ = agent.tick([("disk", storm)])
+    for outsider in [agent.client, anonymous()] {
+      _ = outsider.post("/hosts/db1/lines/disk/release", "")
+    }
   })
 }
 
@@ -92,7 +95,7 @@ test "a line is never unmasked early, and the board agrees with the agent" (step
   set_time_limit(120s)
   with_server(() => {
     lead = log_in("lead")
-    agent = new_agent(lead, "db1")
+    var agent = new_agent(lead, "db1")
     var rules = Policy {
       ..first_policy,
       base_hold_seconds: 2,
@@ -101,13 +104,13 @@ test "a line is never unmasked early, and the board agrees with the agent" (step
     }
 
     _ = lead.put("/policy", json.encode(rules))
-    expect tick(agent, [("disk", storm)]) == "disk"
+    expect agent.tick([("disk", storm)]) == "disk"
 
     var counts = Map<Int, Int>(), until = held_until(lead)
     for step in steps.first_items(12) {
       match step {
         :report(count, times) => for _ in 0..times {
-          is_masked = tick(agent, [("disk", count)]) == "disk"
+          is_masked = agent.tick([("disk", count)]) == "disk"
           counts[this_second()] = count
           if until is some(end) and not is_masked {
             expect checkpoint().at >= end.ms()

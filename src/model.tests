@@ -3,7 +3,7 @@
 import json { Json }
 import server/scenarios { TestClient, power_loss, start, wait }
 import ./scene {
-  give_order, log_in, mask_in, new_agent, next_second, report_body, this_second, with_server,
+  Agent, give_order, log_in, mask_in, new_agent, next_second, report_body, this_second, with_server,
 }
 
 with scenarios
@@ -63,7 +63,7 @@ data ModelLine {
 }
 
 data ModelHost {
-  agent: TestClient,
+  agent: Agent,
   last_second: Int? = none,
   skipped: Skipped? = none,
   lines: Map<Wire, ModelLine> = Map(),
@@ -128,9 +128,9 @@ fn ModelHost.report(
 ) {
   next_second()
   second = this_second() - machine.lag
-  named = counts.map((wire, n) => (wire.name[..], n)) + unusable.map(name => (name[..], 99))
+  named = counts.map((wire, n) => (Text(wire.name), n)) + unusable.map(name => (name, 99))
   replaced: List<Text> = if swapped is some(wire) { [wire.name] } else { [] }
-  reply = @agent.post("/reports", report_body(second, named, replaced))
+  reply = @agent.send(report_body(second, named, replaced))
 
   expect reply.json_at("ignored") == json.encode(unusable)
   if unusable.first() is some(line) {
@@ -276,7 +276,7 @@ test "the server follows a plain model" (first_numbers: Numbers, steps: Steps) {
           host = hosts[Int(machine)]
           if this_second() - last < 60 {
             body = report_body(last, [("disk", 99), ("usb", 99), ("a/b", 99)], ["disk", "nic"])
-            reply = host.agent.post("/reports", body)
+            reply = host.agent.send(body)
             expect reply.json_at("counted") == "false" and mask_in(reply) == host.mask()
             expect reply.int_at("last_second") == last
           }

@@ -4,24 +4,19 @@ import tasks
 import server/scenarios { Reply, TestClient, move_clock, power_loss, start, wait }
 import ./policy { first_policy, Policy }
 import ./scene {
-  Agent, give_order, hold_length, id_of, listed, log_in, moment_at, new_agent, new_engineer,
-  report_body, this_second, tick, with_server,
+  disk, give_order, hold_length, id_of, listed, log_in, loud, moment_at, new_agent, new_engineer,
+  nic, report_body, this_second, with_server,
 }
 
 with scenarios
 
-const loud = 900_000
-
 fn lift(person: TestClient, path: Str) -> Int { person.delete("{path}/order").status() }
-
-const disk = "/hosts/db1/lines/disk"
-const nic = "/hosts/db1/lines/nic"
 
 test "a mask order masks a line that isn't quarantined, until it's lifted" {
   with_server(() => {
     lead = log_in("lead")
     ann = new_engineer(lead, "ann")
-    var agent = Agent(lead, "db1")
+    var agent = new_agent(lead, "db1")
     _ = agent.report([("nic", 1)])
     expect ann.get(nic).json_at("order") == "null"
 
@@ -48,7 +43,7 @@ test "holds and offenses go on under a mask order, and a release ends only the q
   with_server(() => {
     lead = log_in("lead")
     ann = new_engineer(lead, "ann")
-    var agent = Agent(lead, "db1")
+    var agent = new_agent(lead, "db1")
     _ = agent.report([("nic", loud)])
     hold = ann.get(nic).json_at("hold")
     expect give_order(ann, nic, "mask").status() == 200 and lift(ann, nic) == 204
@@ -72,7 +67,7 @@ test "a watch order releases a line, and counts its storms until it's lifted" {
   with_server(() => {
     lead = log_in("lead")
     ann = new_engineer(lead, "ann")
-    var agent = Agent(lead, "db1")
+    var agent = new_agent(lead, "db1")
     expect agent.report([("disk", loud)]) == "disk"
 
     given = give_order(ann, disk, "watch")
@@ -105,7 +100,7 @@ test "an order ends with the first counted report after its time, which no longe
   with_server(() => {
     lead = log_in("lead")
     ann = new_engineer(lead, "ann")
-    var agent = Agent(lead, "db4")
+    var agent = new_agent(lead, "db4")
     (a, b) = ("/hosts/db4/lines/a", "/hosts/db4/lines/b")
     expect give_order(ann, a, "mask", 2).status() == 200
     expect give_order(ann, b, "watch", 2).status() == 200
@@ -125,7 +120,7 @@ test "an order ends with the first counted report after its time, which no longe
 test "an order lasts for its seconds, and one that replaces it doesn't inherit its end" {
   with_server(() => {
     lead = log_in("lead")
-    var agent = Agent(lead, "db1")
+    var agent = new_agent(lead, "db1")
     for seconds in [1_000_000_000, 1] {
       given = give_order(lead, nic, "mask", seconds)
       expect moment_at(given, "order.until") - moment_at(given, "order.at")
@@ -159,8 +154,8 @@ test "an order that's malformed, or isn't an engineer's, changes nothing" {
       expect ann.put("{nic}/order", bad).status() == 400
     }
 
-    expect give_order(agent, nic, "mask").status() == 401 and lift(agent, nic) == 401
-    expect agent.get("/orders").status() == 401
+    expect give_order(agent.client, nic, "mask").status() == 401 and lift(agent.client, nic) == 401
+    expect agent.client.get("/orders").status() == 401
     expect ann.get(nic).json_at("order") == order
 
     expect give_order(ann, "/hosts/db2/lines/nic", "mask").status() == 404
@@ -177,7 +172,7 @@ test "the orders and the board are sorted by host and line, and come in pages" {
   with_server(() => {
     lead = log_in("lead")
     for host in ["db10", "db1"] {
-      var agent = Agent(lead, host)
+      var agent = new_agent(lead, host)
       _ = give_order(lead, "/hosts/{host}/lines/b", "mask")
       _ = give_order(lead, "/hosts/{host}/lines/a", "watch")
       _ = agent.report([("a", loud), ("idle", 0)])
@@ -196,7 +191,7 @@ test "an order outlasts its giver and tuning, and goes with its host" {
   with_server(() => {
     lead = log_in("lead")
     ann = new_engineer(lead, "ann")
-    var agent = Agent(lead, "db1")
+    var agent = new_agent(lead, "db1")
     live = lead.stream("/board/events")
     _ = live.next(2s)
 
@@ -221,7 +216,7 @@ test "an order outlasts its giver and tuning, and goes with its host" {
 test "a watcher hears of each order that's given or ends, even off the board" {
   with_server(() => {
     lead = log_in("lead")
-    var agent = Agent(lead, "db1")
+    var agent = new_agent(lead, "db1")
     live = lead.stream("/board/events")
     _ = live.next(2s)
 
@@ -245,7 +240,7 @@ test "a watcher hears of each order that's given or ends, even off the board" {
 test "a watcher hears when a masked line is held or released, and not of further storms" {
   with_server(() => {
     lead = log_in("lead")
-    var agent = Agent(lead, "db1")
+    var agent = new_agent(lead, "db1")
     _ = give_order(lead, nic, "mask")
     _ = give_order(lead, disk, "watch")
     _ = agent.report([("disk", loud)])
@@ -264,12 +259,12 @@ test "when two orders and a storm arrive at once, the order that stands is obeye
   with_server(() => {
     lead = log_in("lead")
     ann = new_engineer(lead, "ann")
-    var agent = Agent(lead, "db1")
+    var agent = new_agent(lead, "db1")
     body = report_body(this_second() - 31, [("nic", loud)])
     statuses = simulate(only: [], () => tasks.map_index(3, i => match i {
       0 => give_order(ann, nic, "watch").status()
       1 => give_order(lead, nic, "mask").status()
-      else => agent.client.post("/reports", body).status()
+      else => agent.send(body).status()
     }))
 
     expect statuses == [200, 200, 200]
@@ -286,20 +281,20 @@ test "when two orders and a storm arrive at once, the order that stands is obeye
 test "whatever fails, an order that was accepted is obeyed, and none is half given" {
   with_server(() => {
     lead = log_in("lead")
-    var agent = Agent(lead, "db1")
+    var agent = new_agent(lead, "db1")
     _ = agent.report([("disk", loud)])
     given = simulate(() => give_order(lead, disk, "watch"))
 
     stands = lead.get(disk).json_at("order") != "null"
     if given.end is :status(200) { expect stands }
-    expect tick(agent.client, []) == if stands { "" } else { "disk" }
+    expect agent.tick([]) == if stands { "" } else { "disk" }
   })
 }
 
 test "giving, replacing and lifting an order leave a line's own policy and its tokens alone" {
   with_server(() => {
     lead = log_in("lead")
-    var agent = Agent(lead, "db1")
+    var agent = new_agent(lead, "db1")
     own = json.encode(Policy { ..first_policy, rate: 10, capacity: 100 })
     expect lead.put("{nic}/policy", own).status() == 200
     _ = agent.report([("nic", 70)])

@@ -1,8 +1,8 @@
 import tasks
 import server/scenarios { TestClient, anonymous, as_user, kill, move_clock, start }
 import ./scene {
-  add_host, choose_password, id_of, send_invitation, log_in, mailed_code, new_agent, new_engineer,
-  new_lead, report_body, storm, this_second, tick, try_login, with_server,
+  Agent, add_host, choose_password, id_of, log_in, mailed_code, new_agent, new_engineer, new_lead,
+  report_body, send_invitation, storm, this_second, try_login, with_server,
 }
 
 with scenarios
@@ -95,16 +95,17 @@ test "removing a lead withdraws their open invitations, and no others" {
 test "a host's keys work side by side, and outlast the lead who made them" {
   with_server(() => {
     (lead, other) = (log_in("lead"), new_lead("max"))
-    first = new_agent(other, "db1")
-    second = as_user("spare").with_login(other.post("/hosts/db1/keys", "\{}"), token_at: "key")
+    var first = new_agent(other, "db1")
+    var second =
+      Agent(as_user("spare").with_login(other.post("/hosts/db1/keys", "\{}"), token_at: "key"))
     expect lead.delete("/people/{id_of("max")}").status() == 204
-    expect tick(first, [("disk", storm)]) == "disk"
+    expect first.tick([("disk", storm)]) == "disk"
 
     // Revoking one leaves the other, which reports for the same lines.
     id = lead.get("/hosts/db1/keys").text_at("keys.0.id")
     expect lead.delete("/hosts/db1/keys/{id}").status() == 204
-    expect first.post("/reports", report_body(this_second(), [])).status() == 401
-    expect tick(second, []) == "disk"
+    expect first.send(report_body(this_second(), [])).status() == 401
+    expect second.tick([]) == "disk"
   })
 }
 
@@ -139,8 +140,8 @@ test "a removed lead's keys are shown as orphaned, until they're revoked" {
     expect hosts.int_at("hosts.0.orphaned_keys") == 0 and hosts.int_at("hosts.1.orphaned_keys") == 2
     expect orphans_in(lead, "db5") == ["false", "true", "true"]
 
-    agent = as_user("db5").with_login(made[1], token_at: "key")
-    expect tick(agent, [("disk", storm)]) == "disk"
+    var agent = Agent(as_user("db5").with_login(made[1], token_at: "key"))
+    expect agent.tick([("disk", storm)]) == "disk"
     expect lead.delete("/hosts/db5/keys/{made[1].text_at("id")}").status() == 204
     expect lead.get("/hosts").int_at("hosts.1.orphaned_keys") == 1
 

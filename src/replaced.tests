@@ -4,14 +4,11 @@ import tasks
 import server/scenarios { Reply, TestClient, move_clock, power_loss, start }
 import ./policy { first_policy, Policy }
 import ./scene {
-  Agent, give_order, hold_length, listed, log_in, mask_in, moment_at, new_engineer, next_second,
-  report_body, seconds_to_release, this_second, tick, with_server,
+  Agent, give_order, hold_length, listed, log_in, loud, mask_in, moment_at, new_agent, new_engineer,
+  next_second, nic, raw_body, report_body, this_second, with_server,
 }
 
 with scenarios
-
-const loud = 900_000
-const nic = "/hosts/db1/lines/nic"
 
 // Gives db1's `nic` some offenses, and leaves it free.
 fn offend(edit agent: Agent, person: TestClient, times: Int) {
@@ -25,7 +22,7 @@ test "a replaced line starts over, and its next hold is a first offense's" {
   with_server(() => {
     lead = log_in("lead")
     ann = new_engineer(lead, "ann")
-    var agent = Agent(lead, "db1")
+    var agent = new_agent(lead, "db1")
     offend(edit agent, ann, 7)
     expect ann.get(nic).int_at("offenses") == 7 and ann.get(nic).json_at("replaced_at") == "null"
 
@@ -47,7 +44,7 @@ test "a replaced line starts over, and its next hold is a first offense's" {
 test "only the line that's named gets a full bucket, before its count applies" {
   with_server(() => {
     lead = log_in("lead")
-    var agent = Agent(lead, "db2")
+    var agent = new_agent(lead, "db2")
     (a, b) = ("/hosts/db2/lines/a", "/hosts/db2/lines/b")
     _ = agent.report([("a", 290_000), ("b", 290_000)])
     expect lead.get(a).int_at("level") == 10_000 and lead.get(b).int_at("level") == 10_000
@@ -61,7 +58,7 @@ test "the report that replaces a line can quarantine it, and its repeat replaces
   with_server(() => {
     lead = log_in("lead")
     ann = new_engineer(lead, "ann")
-    var agent = Agent(lead, "db1")
+    var agent = new_agent(lead, "db1")
     offend(edit agent, ann, 1)
     expect agent.report([("nic", loud)], ["nic"]) == "nic"
     held = ann.get(nic)
@@ -84,7 +81,7 @@ test "a replaced line keeps its own policy, and its bucket is full by that" {
   with_server(() => {
     lead = log_in("lead")
     ann = new_engineer(lead, "ann")
-    var agent = Agent(lead, "db1")
+    var agent = new_agent(lead, "db1")
     own = json.encode(Policy { ..first_policy, rate: 10, capacity: 100 })
     expect ann.put("{nic}/policy", own).status() == 200
     _ = agent.report([("nic", 100)])
@@ -100,41 +97,37 @@ test "a replaced line keeps its own policy, and its bucket is full by that" {
 test "a name that the host doesn't have is passed over, and one that's listed twice counts once" {
   with_server(() => {
     lead = log_in("lead")
-    var other = Agent(lead, "db1"), agent = Agent(lead, "db5")
+    var other = new_agent(lead, "db1"), agent = new_agent(lead, "db5")
     offend(edit other, lead, 1)
     others_line = lead.get(nic).body
 
     x = "/hosts/db5/lines/x"
     names: List<Text> = ["x", "nic", "a/b", "", "a".repeat(100_000)]
-    body = report_body(agent.next_second - 1, [("x", 290_000)], names)
-    reply = agent.client.post("/reports", body)
+    body = report_body(this_second(), [("x", 290_000)], names)
+    reply = agent.send(body)
     expect reply.json_at("counted") == "true" and reply.json_at("ignored") == "[]"
     expect listed(lead, "/hosts/db5/lines") == "x" and lead.get(nic).body == others_line
     expect lead.get(x).int_at("level") == 10_000 and lead.get(x).json_at("replaced_at") == "null"
 
-    _ = agent.report([], ["x", "x"])
+    _ = agent.tick([], ["x", "x"])
     expect lead.get(x).int_at("level") == 250_000 and lead.get(x).json_at("replaced_at") != "null"
   })
-}
-
-// Sends a report with no counts, whose `replaced` is this JSON.
-fn send_replaced(agent: Agent, replaced: Str) -> Reply {
-  body = "\{\"second\":{agent.next_second},\"counts\":\{},\"replaced\":{replaced}}"
-  agent.client.post("/reports", body)
 }
 
 test "`replaced` may be null or empty, and otherwise has to be a list of strings" {
   with_server(() => {
     lead = log_in("lead")
-    var agent = Agent(lead, "db6")
+    var agent = new_agent(lead, "db6")
     x = "/hosts/db6/lines/x"
-    _ = agent.report([("x", 290_000)])
+    _ = agent.tick([("x", 290_000)])
+    next_second()
     for bad in [`"x"`, `["x",7]`, `["x",null]`, `[["x"]]`, `{"x":1}`, `{}`, `""`, `0`, `false`] {
-      expect send_replaced(agent, bad).status() == 400
+      expect agent.send(raw_body("\{},\"replaced\":{bad}")).status() == 400
     }
 
     expect lead.get(x).int_at("level") == 10_000
-    expect send_replaced(agent, each("null", "[]")).json_at("counted") == "true"
+    nothing = each("null", "[]")
+    expect agent.send(raw_body("\{},\"replaced\":{nothing}")).json_at("counted") == "true"
     expect lead.get(x).int_at("level") == 60_000 and lead.get(x).json_at("replaced_at") == "null"
   })
 }
@@ -142,25 +135,23 @@ test "`replaced` may be null or empty, and otherwise has to be a list of strings
 test "a line that's replaced during a hold serves it, and its next hold is a first offense's" {
   with_server(() => {
     lead = log_in("lead")
-    var agent = Agent(lead, "db1")
+    var agent = new_agent(lead, "db1")
     offend(edit agent, lead, 1)
-    expect tick(agent.client, [("nic", loud)]) == "nic"
-    for _ in 0..55 { _ = tick(agent.client, []) }
+    expect agent.tick([("nic", loud)]) == "nic"
+    for _ in 0..55 { _ = agent.tick([]) }
     held = lead.get(nic)
 
     // A storm during the hold is no offense, and only starts the quiet period again.
     (count, quiet_for, left) = each((0, 56, 5), (loud, 0, 10))
-    next_second()
-    body = report_body(this_second(), [("nic", count)], ["nic"])
-    expect mask_in(agent.client.post("/reports", body)) == "nic"
+    expect agent.tick([("nic", count)], ["nic"]) == "nic"
     line = lead.get(nic)
     expect line.json_at("hold.until") == held.json_at("hold.until") and hold_length(line) == 60s
     expect line.int_at("hold.quiet_for_seconds") == quiet_for and listed(lead, "/board") == "nic"
     expect line.int_at("offenses") == 0 and line.json_at("last_release") == "null"
     expect line.int_at("level") == max(250_000 - count, 0)
 
-    expect seconds_to_release(agent.client) == left
-    expect tick(agent.client, [("nic", loud)]) == "nic"
+    expect agent.seconds_to_release() == left
+    expect agent.tick([("nic", loud)]) == "nic"
     expect lead.get(nic).int_at("offenses") == 1 and hold_length(lead.get(nic)) == 30s
   })
 }
@@ -168,7 +159,7 @@ test "a line that's replaced during a hold serves it, and its next hold is a fir
 test "a replaced line keeps its order and its place on the board, and no event is sent" {
   with_server(() => {
     lead = log_in("lead")
-    var agent = Agent(lead, "db1")
+    var agent = new_agent(lead, "db1")
     (action, mask) = each(("mask", "nic"), ("watch", ""))
     _ = give_order(lead, nic, action)
     _ = agent.report([("nic", loud)])
@@ -189,7 +180,7 @@ test "a replaced line keeps its order and its place on the board, and no event i
 test "reports that arrive at the very moment of a replacement are counted as usual" {
   with_server(() => {
     lead = log_in("lead")
-    var agent = Agent(lead, "db1")
+    var agent = new_agent(lead, "db1")
     offend(edit agent, lead, 1)
 
     move_clock(-10s)  // The store's clock now stands still for a while.
@@ -207,13 +198,13 @@ test "reports that arrive at the very moment of a replacement are counted as usu
 test "when copies of a replacement and a release arrive at once, the line is replaced once" {
   with_server(() => {
     lead = log_in("lead")
-    var agent = Agent(lead, "db1")
+    var agent = new_agent(lead, "db1")
     offend(edit agent, lead, 2)
     _ = agent.report([("nic", loud)])
-    body = report_body(agent.next_second, [("nic", loud)], ["nic"])
+    body = report_body(this_second(), [("nic", loud)], ["nic"])
     replies = simulate(only: [], () => tasks.map_index(3, i => match i {
       0 => lead.post("{nic}/release", "")
-      else => agent.client.post("/reports", body)
+      else => agent.send(body)
     }))
 
     expect replies.all(reply => reply.status() == 200)
@@ -230,14 +221,14 @@ test "when copies of a replacement and a release arrive at once, the line is rep
 test "whatever fails, a line is replaced exactly when its report is counted" {
   with_server(() => {
     lead = log_in("lead")
-    var agent = Agent(lead, "db1")
+    var agent = new_agent(lead, "db1")
     offend(edit agent, lead, 2)
     body = report_body(this_second(), [("nic", loud)], ["nic"])
-    first = simulate(() => agent.client.post("/reports", body))
+    first = simulate(() => agent.send(body))
 
     is_replaced = lead.get(nic).json_at("replaced_at") != "null"
     if first.end is :status(200) { expect is_replaced }
-    retry = agent.client.post("/reports", body)
+    retry = agent.send(body)
     expect retry.json_at("counted") == "{not is_replaced}" and mask_in(retry) == "nic"
     expect lead.get(nic).int_at("offenses") == 1 and hold_length(lead.get(nic)) == 30s
   })
@@ -245,37 +236,42 @@ test "whatever fails, a line is replaced exactly when its report is counted" {
 
 type Loss = report | answer
 
-// Reports as README.md advises, sending it again after each loss. Returns the names that are still
-// to be listed.
-fn report_swap(edit agent: Agent, count: Int, swapped: List<Text>, losses: [Loss]) -> List<Text> {
-  second = agent.next_second
-  agent.last_body = report_body(second, [("nic", count)], swapped)
+// Reports a storm as README.md advises, sending it again after each loss. Returns the second to
+// report next, and the names that are still to be listed.
+fn report_swap(
+  agent: Agent,
+  second: Int,
+  swapped: List<Text>,
+  losses: [Loss],
+) -> (Int, List<Text>) {
+  body = report_body(second, [("nic", loud)], swapped)
   for loss in losses {
-    if loss is :answer { _ = agent.client.post("/reports", agent.last_body) }
+    if loss is :answer { _ = agent.send(body) }
   }
 
-  reply = agent.client.post("/reports", agent.last_body)
-  agent.next_second = reply.int_at("last_second") + 1
-  was_counted = reply.json_at("counted") == "true"
-    or (not losses.is_empty() and reply.int_at("last_second") == second)
-  if was_counted { [] } else { swapped }
+  reply = agent.send(body)
+  last_second = reply.int_at("last_second")
+  was_counted =
+    reply.json_at("counted") == "true" or (not losses.is_empty() and last_second == second)
+  (last_second + 1, if was_counted { [] } else { swapped })
 }
 
 test "an agent that loses the answer to a swap doesn't erase the new device's offense" {
   with_server(() => {
     lead = log_in("lead")
-    var agent = Agent(lead, "db6")
+    var agent = new_agent(lead, "db6")
     line = "/hosts/db6/lines/nic"
-    _ = agent.report([("nic", 1)])
-    second = agent.next_second
-    swapped = report_swap(edit agent, loud, ["nic"], [:answer])
+    _ = agent.tick([("nic", 1)])
+    next_second()
+    second = this_second()
+    (_, swapped) = report_swap(agent, second, ["nic"], [:answer])
 
-    repeat = agent.client.post("/reports", agent.last_body)
+    repeat = agent.send(report_body(second, [("nic", loud)], ["nic"]))
     expect repeat.json_at("counted") == "false" and mask_in(repeat) == "nic"
     expect repeat.int_at("last_second") == second
 
     expect new_engineer(lead, "ann").post("{line}/release", "").status() == 200
-    expect agent.report([("nic", loud)], swapped) == "nic"
+    expect agent.tick([("nic", loud)], swapped) == "nic"
     expect lead.get(line).int_at("offenses") == 2 and hold_length(lead.get(line)) == 60s
   })
 }
@@ -285,12 +281,13 @@ test "an agent that loses the answer to a swap doesn't erase the new device's of
 test "a swap counts just once, whatever is lost" (reports: List<List<Loss>>, is_behind: Bool) {
   with_server(() => {
     lead = log_in("lead")
-    var agent = Agent(lead, "db1"), swapped: List<Text> = ["nic"], storms = 0
+    var agent = new_agent(lead, "db1"), swapped: List<Text> = ["nic"], storms = 0
     offend(edit agent, lead, 2)
-    if is_behind { agent.next_second -= 2 }
+    last_second = moment_at(lead.get("/hosts"), "hosts.0.last_report").seconds()
+    var second = if is_behind { last_second - 1 } else { last_second + 1 }
 
     for losses in reports.first_items(6) + [[], []] {
-      swapped = report_swap(edit agent, loud, swapped, losses.first_items(3))
+      (second, swapped) = report_swap(agent, second, swapped, losses.first_items(3))
       if lead.post("{nic}/release", "").status() == 200 { storms += 1 }
     }
 

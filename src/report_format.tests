@@ -3,21 +3,24 @@ import json
 import server/scenarios { anonymous, wait }
 import ./bucket { Count }
 import ./policy { first_policy, Policy }
-import ./scene { Agent, listed, log_in, mask_in, new_agent, this_second, with_server }
+import ./scene {
+  listed, log_in, mask_in, new_agent, next_second, raw_body, this_second, with_server,
+}
 
 with scenarios
 
 test "a count may have a point or an exponent" {
   with_server(() => {
     lead = log_in("lead")
-    var agent = Agent(lead, "db1")
-    reply = agent.send(`{"a":2.9E5,"b":1e+05,"c":2900000e-1,"nic":1.0E7}`)
+    agent = new_agent(lead, "db1")
+    reply = agent.send(raw_body(`{"a":2.9E5,"b":1e+05,"c":2900000e-1,"nic":1.0E7}`))
     expect reply.json_at("counted") == "true" and mask_in(reply) == "nic"
     for (line, level) in [("a", 10_000), ("b", 200_000), ("c", 10_000)] {
       expect lead.get("/hosts/db1/lines/{line}").int_at("level") == level
     }
 
-    expect mask_in(agent.send(`{"big":9.223372036854775807e18}`)) == "big,nic"
+    next_second()
+    expect mask_in(agent.send(raw_body(`{"big":9.223372036854775807e18}`))) == "big,nic"
   })
 }
 
@@ -26,9 +29,9 @@ test "a second may have .0 after its digits, and no more" {
     lead = log_in("lead")
     agent = new_agent(lead, "db5")
     first = this_second() - 30
-    counted = agent.post("/reports", "\{\"second\":{first}.0,\"counts\":\{\"a\":1}}")
+    counted = agent.send("\{\"second\":{first}.0,\"counts\":\{\"a\":1}}")
     expect counted.json_at("counted") == "true"
-    refused = agent.post("/reports", "\{\"second\":{first + 1}.00,\"counts\":\{\"b\":1}}")
+    refused = agent.send("\{\"second\":{first + 1}.00,\"counts\":\{\"b\":1}}")
     expect refused.status() == 400 and listed(lead, "/hosts/db5/lines") == "a"
   })
 }
@@ -36,8 +39,8 @@ test "a second may have .0 after its digits, and no more" {
 test "half of a surrogate pair in a name is read as U+FFFD" {
   with_server(() => {
     lead = log_in("lead")
-    var agent = Agent(lead, "db3")
-    reply = agent.send(`{"eth\udcff":1,"nic":900000},"replaced":["x\ud83d"]`)
+    agent = new_agent(lead, "db3")
+    reply = agent.send(raw_body(`{"eth\udcff":1,"nic":900000},"replaced":["x\ud83d"]`))
     expect reply.json_at("counted") == "true" and mask_in(reply) == "nic"
     expect reply.json_at("ignored") == "[\"eth\u{fffd}\"]"
     expect listed(lead, "/hosts/db3/lines") == "nic"
@@ -45,16 +48,17 @@ test "half of a surrogate pair in a name is read as U+FFFD" {
     expect hosts.int_at("hosts.0.last_ignored.count") == 1
     expect hosts.text_at("hosts.0.last_ignored.line") == "eth\u{fffd}"
 
-    expect agent.send(`{"eth\udcff":1,"eth\udcfe":1}`).status() == 400
+    expect agent.send(raw_body(`{"eth\udcff":1,"eth\udcfe":1}`)).status() == 400
   })
 }
 
 test "a count may be in quotes only if it's too large for JavaScript" {
   with_server(() => {
-    var agent = Agent(log_in("lead"), "db1")
-    expect mask_in(agent.send(`{"a":"9007199254740992","b":"9223372036854775807"}`)) == "a,b"
+    agent = new_agent(log_in("lead"), "db1")
+    expect mask_in(agent.send(raw_body(`{"a":"9007199254740992","b":"9223372036854775807"}`)))
+      == "a,b"
     for count in ["9007199254740991", "9223372036854775808", "9.223372036854775807e18"] {
-      expect agent.send("\{\"c\":\"{count}\"}").status() == 400
+      expect agent.send(raw_body("\{\"c\":\"{count}\"}")).status() == 400
     }
   })
 }
@@ -62,9 +66,9 @@ test "a count may be in quotes only if it's too large for JavaScript" {
 test "a malformed report is refused whole, and the service stays healthy" {
   with_server(() => {
     lead = log_in("lead")
-    var agent = Agent(lead, "db2")
+    agent = new_agent(lead, "db2")
     for count in ["15e-1", "-1e3", "9.223372036854775808e18", "1e999999999", `"900000"`, "NaN"] {
-      expect agent.send("\{\"a\":{count},\"nic\":900000}").status() == 400
+      expect agent.send(raw_body("\{\"a\":{count},\"nic\":900000}")).status() == 400
     }
 
     for counts in [
@@ -75,18 +79,18 @@ test "a malformed report is refused whole, and the service stays healthy" {
       `null`,
       `{},"counts":{}`,
     ] {
-      expect agent.send(counts).status() == 400
+      expect agent.send(raw_body(counts)).status() == 400
     }
 
-    unknown = agent.send(`{"nic":900000},"version":"1.2"`)
+    unknown = agent.send(raw_body(`{"nic":900000},"version":"1.2"`))
     expect unknown.status() == 400 and unknown.text_at("error") == "unknown_name"
     expect unknown.text_at("message") == "version: isn't a known field"
-    expect agent.send("\{},\"{"x".repeat(100_000)}\":1").body.size < 1000
-    expect agent.send(`{"a":-1}`).text_at("field") == "counts.a"
-    expect agent.send(`{"a":1,"a":1}`).text_at("field") == "counts.a"
-    expect agent.send(`{},"replaced":["a",7]`).text_at("field") == "replaced[1]"
+    expect agent.send(raw_body("\{},\"{"x".repeat(100_000)}\":1")).body.size < 1000
+    expect agent.send(raw_body(`{"a":-1}`)).text_at("field") == "counts.a"
+    expect agent.send(raw_body(`{"a":1,"a":1}`)).text_at("field") == "counts.a"
+    expect agent.send(raw_body(`{},"replaced":["a",7]`)).text_at("field") == "replaced[1]"
 
-    second = agent.next_second
+    second = this_second()
     bodies = [
       "\{\"second\":{second}}",
       "\{\"counts\":\{}}",
@@ -95,7 +99,7 @@ test "a malformed report is refused whole, and the service stays healthy" {
       "\u{feff}\{\"second\":{second},\"counts\":\{}}",
     ]
 
-    for body in bodies { expect agent.client.post("/reports", body).status() == 400 }
+    for body in bodies { expect agent.send(body).status() == 400 }
     not_utf8 = concat(["\{\"second\":{second},\"counts\":\{\"a", [u8(0xff)], "\":1}}"])
     expect agent.client.call_with_bytes("POST", "/reports", not_utf8).status() == 400
 
@@ -140,10 +144,10 @@ test "a count gives the same result however it's written" (drawn: List<(Count, S
   with_server(() => {
     lead = log_in("lead")
     expect lead.put("/policy", json.encode(widest)).status() == 200
-    var agent = Agent(lead, "db1")
+    agent = new_agent(lead, "db1")
     counts = drawn.first_items(20)
     fields = List.filled_by(counts.size, i => "\"l{i}\":{counts[i].1.write("{counts[i].0}")}")
-    reply = agent.send("\{{fields.join(",")}}")
+    reply = agent.send(raw_body("\{{fields.join(",")}}"))
     expect reply.json_at("counted") == "true"
 
     for i, (count, _) in counts {
@@ -156,7 +160,7 @@ test "a count gives the same result however it's written" (drawn: List<(Count, S
 
 test "a number that's no count is refused however it's written" (count: Count, way: Spelling) {
   with_server(() => {
-    var agent = Agent(log_in("lead"), "db1")
+    agent = new_agent(log_in("lead"), "db1")
     numbers = [
       way.write("{count}5", places: 1),
       way.write("{count}{"0".repeat(29)}1", places: 30),
@@ -164,7 +168,9 @@ test "a number that's no count is refused however it's written" (count: Count, w
       "-{way.write("{i128(count) + 1}")}",
     ]
 
-    for number in numbers { expect agent.send("\{\"a\":{number}}").status() == 400 }
+    for number in numbers {
+      expect agent.send(raw_body("\{\"a\":{number}}")).status() == 400
+    }
   })
 }
 
@@ -193,11 +199,11 @@ test "a storm is masked however other names are written, unless two are the same
   drawn: List<List<Piece>>,
 ) {
   with_server(() => {
-    var agent = Agent(log_in("lead"), "db1")
+    agent = new_agent(log_in("lead"), "db1")
     names = drawn.first_items(4).map(name => copy name.first_items(6))
     counts = names.map(name => "{written(name)}:1,").join("")
     replaced = names.map(name => written(name)).join(",")
-    reply = agent.send("\{{counts}\"nic\":900000},\"replaced\":[{replaced}]")
+    reply = agent.send(raw_body("\{{counts}\"nic\":900000},\"replaced\":[{replaced}]"))
 
     read_as = names.map(name => meant(name))
     if Set.of(read_as).size < names.size {

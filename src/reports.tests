@@ -3,31 +3,31 @@ import tasks
 import server/scenarios { anonymous, checkpoint, move_clock, wait }
 import ./policy { first_policy }
 import ./scene {
-  Agent, give_order, log_in, mask_in, new_agent, next_second, report_body, seconds_to_release,
-  storm, this_second, tick, with_server,
+  Agent, give_order, log_in, loud, mask_in, new_agent, next_second, report_body, storm, this_second,
+  with_server,
 }
 
 with scenarios
 
 test "a storming line is masked for its hold, and for twice as long the next time" {
   with_server(() => {
-    agent = new_agent(log_in("lead"), "db1")
-    expect tick(agent, [("nic", storm - 1), ("disk", storm)]) == "disk"
+    var agent = new_agent(log_in("lead"), "db1")
+    expect agent.tick([("nic", storm - 1), ("disk", storm)]) == "disk"
 
     // The hold began a moment after its report's second ended, so it takes one report more.
-    expect seconds_to_release(agent) == 31
-    expect tick(agent, [("disk", storm)]) == "disk"
-    expect seconds_to_release(agent) == 61
+    expect agent.seconds_to_release() == 31
+    expect agent.tick([("disk", storm)]) == "disk"
+    expect agent.seconds_to_release() == 61
   })
 }
 
 test "an agent's silence doesn't count as quiet" {
   with_server(() => {
-    agent = new_agent(log_in("lead"), "db1")
-    _ = tick(agent, [("disk", storm)])
-    for _ in 0..9 { _ = tick(agent, []) }
+    var agent = new_agent(log_in("lead"), "db1")
+    _ = agent.tick([("disk", storm)])
+    for _ in 0..9 { _ = agent.tick([]) }
     wait(5m)
-    expect seconds_to_release(agent) == 10
+    expect agent.seconds_to_release() == 10
   })
 }
 
@@ -36,8 +36,8 @@ test "each second that wasn't reported refills the bucket by the rate" {
     lead = log_in("lead")
     agent = new_agent(lead, "db1")
     (first, missed) = (this_second() - 10, each(0, 1, 3))
-    _ = agent.post("/reports", report_body(first, [("nic", storm - 1)]))
-    _ = agent.post("/reports", report_body(first + missed + 1, [("nic", 50_000)]))
+    _ = agent.send(report_body(first, [("nic", storm - 1)]))
+    _ = agent.send(report_body(first + missed + 1, [("nic", 50_000)]))
     expect lead.get("/hosts/db1/lines/nic").int_at("level") == 1 + missed * 50_000
   })
 }
@@ -47,21 +47,21 @@ test "copies of a report that arrive at once count once" {
     agent = new_agent(log_in("lead"), "db1")
     second = this_second()
     body = report_body(second, [("nic", 200_000)])
-    replies = simulate(only: [], () => tasks.map_index(3, _ => agent.post("/reports", body)))
+    replies = simulate(only: [], () => tasks.map_index(3, _ => agent.send(body)))
     expect replies.count(reply => reply.json_at("counted") == "true") == 1
     expect replies.all(reply => mask_in(reply) == "")
 
-    older = agent.post("/reports", report_body(second - 1, [("nic", storm)]))
+    older = agent.send(report_body(second - 1, [("nic", storm)]))
     expect older.json_at("counted") == "false" and mask_in(older) == ""
   })
 }
 
 test "an idempotency key doesn't make a new second's report a repeat" {
   with_server(() => {
-    agent = new_agent(log_in("lead"), "db4").with_header("idempotency-key", "k1")
+    agent = Agent(new_agent(log_in("lead"), "db4").client.with_header("idempotency-key", "k1"))
     first = this_second() - 30
     for index, mask in ["", "nic"] {
-      reply = agent.post("/reports", report_body(first + index, [("nic", 200_000)]))
+      reply = agent.send(report_body(first + index, [("nic", 200_000)]))
       expect reply.json_at("counted") == "true" and mask_in(reply) == mask
     }
   })
@@ -72,7 +72,7 @@ test "reports that were delayed and arrive together aren't a storm" {
     agent = new_agent(log_in("lead"), "db1")
     now = this_second()
     for second in now - 20..now {
-      expect mask_in(agent.post("/reports", report_body(second, [("nic", 50_000)]))) == ""
+      expect mask_in(agent.send(report_body(second, [("nic", 50_000)]))) == ""
     }
   })
 }
@@ -81,27 +81,26 @@ test "a report is taken up to a minute from the service's clock, and no further"
   with_server(() => {
     lead = log_in("lead")
     agent = new_agent(lead, "db1")
-    _ = tick(new_agent(lead, "db2"), [])  // A second has now just begun.
+    _ = new_agent(lead, "db2").tick([])  // A second has now just begun.
     (now, direction) = (this_second(), each(-1, 1))
 
-    refused = agent.post("/reports", report_body(now + 61 * direction, [("disk", storm)]))
+    refused = agent.send(report_body(now + 61 * direction, [("disk", storm)]))
     expect refused.status() == 400 and refused.text_at("error") == "clock_skew"
-    expect mask_in(agent.post("/reports", report_body(now + 60 * direction, [("nic", storm)])))
-      == "nic"
+    expect mask_in(agent.send(report_body(now + 60 * direction, [("nic", storm)]))) == "nic"
   })
 }
 
 test "a wrong clock doesn't leave a host unguarded once it's put right" {
   with_server(() => {
-    agent = new_agent(log_in("lead"), "db1")
-    skewed = agent.post("/reports", report_body(this_second() + each(-3600, 3600), []))
+    var agent = new_agent(log_in("lead"), "db1")
+    skewed = agent.send(report_body(this_second() + each(-3600, 3600), []))
     expect skewed.status() == 400 and skewed.text_at("error") == "clock_skew"
 
     // Now the service's clock is wrong too.
     move_clock(1h)
-    _ = tick(agent, [])
+    _ = agent.tick([])
     move_clock(-1h)
-    expect tick(agent, [("disk", storm)]) == "disk"
+    expect agent.tick([("disk", storm)]) == "disk"
   })
 }
 
@@ -110,41 +109,38 @@ test "after the service's clock is set back, late copies count again, and then r
     agent = new_agent(log_in("lead"), "db1")
     now = this_second()
     bodies = [now - 20, now - 19].map(second => report_body(second, []))
-    for body in bodies { _ = agent.post("/reports", body) }
-    _ = agent.post("/reports", report_body(now + 55, []))
+    for body in bodies { _ = agent.send(body) }
+    _ = agent.send(report_body(now + 55, []))
 
     move_clock(-65s)  // The store's clock stands still through a step of up to a minute.
     for counted in ["true", "false"] {
-      for body in bodies {
-        expect agent.post("/reports", body).json_at("counted") == counted
-      }
+      for body in bodies { expect agent.send(body).json_at("counted") == counted }
     }
   })
 }
 
 test "a bad report is refused, and the largest count isn't" {
   with_server(() => {
-    agent = new_agent(log_in("lead"), "db1")
+    var agent = new_agent(log_in("lead"), "db1")
     for counts in [`{"a":-1}`, `{"a":1.5}`, `{"a":1,"a":2}`] {
-      expect agent.post("/reports", "\{\"second\":{this_second()},\"counts\":{counts}}").status()
-        == 400
+      expect agent.send("\{\"second\":{this_second()},\"counts\":{counts}}").status() == 400
     }
 
-    expect tick(agent, [("a", Int.max_value())]) == "a"
+    expect agent.tick([("a", Int.max_value())]) == "a"
   })
 }
 
 test "a key reports for its own host, until it's revoked" {
   with_server(() => {
     lead = log_in("lead")
-    (first, second) = (new_agent(lead, "db1"), new_agent(lead, "db10"))
-    expect tick(second, [("disk", storm)]) == "disk"
-    expect tick(first, [("disk", 0)]) == ""
+    var first = new_agent(lead, "db1"), second = new_agent(lead, "db10")
+    expect second.tick([("disk", storm)]) == "disk"
+    expect first.tick([("disk", 0)]) == ""
 
     id = lead.get("/hosts/db1/keys").text_at("keys.0.id")
     expect lead.delete("/hosts/db1/keys/{id}").status() == 204
-    for client in [first, lead, anonymous()] {
-      expect client.post("/reports", report_body(this_second(), [])).status() == 401
+    for sender in [first, Agent(lead), Agent(anonymous())] {
+      expect sender.send(report_body(this_second(), [])).status() == 401
     }
   })
 }
@@ -154,9 +150,9 @@ test "whatever fails, a line that the agent was told to mask stays masked" {
     agent = new_agent(log_in("lead"), "db1")
     second = this_second()
     body = report_body(second, [("disk", storm), ("nic", 200_000)])
-    first = simulate(() => agent.post("/reports", body))
+    first = simulate(() => agent.send(body))
 
-    retry = agent.post("/reports", body)
+    retry = agent.send(body)
     if first.end is :status(200) { expect retry.json_at("counted") == "false" }
     expect mask_in(retry) == "disk"
   })
@@ -167,14 +163,13 @@ test "a backlog doesn't end a hold early, whatever the host's clock says" {
     lead = log_in("lead")
     agent = new_agent(lead, "db1")
     first = this_second() + each(0, 25, 55)
-    _ = agent.post("/reports", report_body(first, [("disk", storm)]))
+    _ = agent.send(report_body(first, [("disk", storm)]))
 
     // The agent is cut off for the whole hold. The line is quiet for half of it, and storms again.
     wait(31s)
     for after in 1..=31 {
       count = if after <= 15 { 0 } else { storm }
-      expect mask_in(agent.post("/reports", report_body(first + after, [("disk", count)])))
-        == "disk"
+      expect mask_in(agent.send(report_body(first + after, [("disk", count)]))) == "disk"
     }
 
     expect lead.get("/hosts/db1/lines/disk").int_at("offenses") == 1
@@ -188,13 +183,12 @@ const busy = 200_000
 test "a line that can't be added doesn't leave the host's other lines unguarded" {
   set_time_limit(120s)
   with_server(() => {
-    agent = new_agent(log_in("lead"), "db1")
+    var agent = new_agent(log_in("lead"), "db1")
     (extra, has_room) = each(("one too many", false), ("gpu/mmu", true))
     others = List.filled_by(if has_room { 0 } else { 9_998 }, i => "line {i}")
-    expect tick(agent, [("disk", storm), ("nic", 0)] + others.map(name => (name[..], busy)))
-      == "disk"
+    expect agent.tick([("disk", storm), ("nic", 0)] + others.map(name => (name, busy))) == "disk"
 
-    expect tick(agent, [(extra, 0), ("nic", storm)]) == "disk,nic"
+    expect agent.tick([(extra, 0), ("nic", storm)]) == "disk,nic"
   })
 }
 
@@ -202,7 +196,7 @@ test "a name that can't be used is ignored, and the agent is told so" {
   with_server(() => {
     lead = log_in("lead")
     name = each("", "a/b", "..;disk", "disk;.", "a".repeat(129), "a".repeat(100_000))
-    reply = new_agent(lead, "db1").post("/reports", report_body(this_second(), [(name, storm)]))
+    reply = new_agent(lead, "db1").send(report_body(this_second(), [(name, storm)]))
     expect reply.json_at("ignored") == json.encode([name]) and mask_in(reply) == ""
     expect lead.get("/hosts/db1/lines").int_at("lines.size") == 0
   })
@@ -212,28 +206,28 @@ test "a host takes lines up to its 10,000th, from a report or by tuning" {
   set_time_limit(120s)
   with_server(() => {
     lead = log_in("lead")
-    agent = new_agent(lead, "db1")
+    var agent = new_agent(lead, "db1")
     names = List.filled_by(9_998, i => "line {i}")
-    _ = tick(agent, names.map(name => (name[..], busy)))
+    _ = agent.tick(names.map(name => (name, busy)))
     policy = json.encode(first_policy)
     expect lead.put("/hosts/db1/lines/disk/policy", policy).status() == 200
 
-    counts: List<(Str, Int)> = [("nic", storm), ("usb", storm), ("disk", storm)]
-    reply = agent.post("/reports", report_body(this_second() + 1, counts))
+    counts: List<(Text, Int)> = [("nic", storm), ("usb", storm), ("disk", storm)]
+    reply = agent.send(report_body(this_second() + 1, counts))
     expect mask_in(reply) == "disk,nic" and reply.json_at("ignored") == `["usb"]`
     refused = lead.put("/hosts/db1/lines/usb/policy", policy)
     expect refused.status() == 409
     expect refused.text_at("message") == "A host can have at most 10,000 lines."
     expect lead.put("/hosts/db1/lines/nic/policy", policy).status() == 200
-    expect tick(new_agent(lead, "db10"), [("usb", storm)]) == "usb"
+    expect new_agent(lead, "db10").tick([("usb", storm)]) == "usb"
   })
 }
 
 test "a storm is masked whatever the report's other lines are called" (names: Set<Text>) {
   with_server(() => {
-    agent = new_agent(log_in("lead"), "db1")
+    var agent = new_agent(log_in("lead"), "db1")
     others = names.keys().filter(name => name != "disk")
-    expect tick(agent, others.map(name => (name[..], 0)) + [("disk", storm)]) == "disk"
+    expect agent.tick(others.map(name => (name, 0)) + [("disk", storm)]) == "disk"
   })
 }
 
@@ -241,13 +235,13 @@ test "an agent whose clock is set back is told which second to go on from" {
   with_server(() => {
     agent = new_agent(log_in("lead"), "db5")
     now = this_second()
-    _ = agent.post("/reports", report_body(now + 45, []))
+    _ = agent.send(report_body(now + 45, []))
 
-    missed = agent.post("/reports", report_body(now, [("nic", 900_000)]))
+    missed = agent.send(report_body(now, [("nic", loud)]))
     expect missed.json_at("counted") == "false" and mask_in(missed) == ""
     expect missed.int_at("last_second") == now + 45
 
-    caught = agent.post("/reports", report_body(now + 46, [("nic", 900_000)]))
+    caught = agent.send(report_body(now + 46, [("nic", loud)]))
     expect caught.json_at("counted") == "true" and mask_in(caught) == "nic"
     expect caught.int_at("last_second") == now + 46
   })
@@ -265,7 +259,7 @@ test "an agent loses at most one report to its clock" (ticks: List<(Skew, Bool)>
       next_second()
       if restarts { previous = 0 }
       (second, line) = (max(this_second() + skew, previous + 1), "line{index}")
-      reply = agent.post("/reports", report_body(second, [(line, storm)]))
+      reply = agent.send(report_body(second, [(line, storm)]))
 
       is_masked = mask_in(reply).split(',').has(line)
       expect is_masked or restarts
@@ -279,11 +273,11 @@ test "an agent loses at most one report to its clock" (ticks: List<(Skew, Bool)>
 test "the log tells of an order that ran out, a quarantine and lines that couldn't be added" {
   with_server(() => {
     lead = log_in("lead")
-    var agent = Agent(lead, "db6")
+    var agent = new_agent(lead, "db6")
     since = checkpoint()
     expect give_order(lead, "/hosts/db6/lines/disk", "watch", 1).status() == 200
     wait(2s)
-    expect agent.report([("disk", 900_000), ("a/b", 1)]) == "disk"
+    expect agent.report([("disk", loud), ("a/b", 1)]) == "disk"
 
     wait(1s)
     for entry in [

@@ -68,18 +68,65 @@ pub fn add_host(lead: TestClient, name: Str) -> Reply {
   lead.post("/hosts", json.object().put("name", name).finish())
 }
 
-// Adds a host, and returns its agent.
-pub fn new_agent(lead: TestClient, host: Str) -> TestClient {
-  expect add_host(lead, host).status() == 201
-  as_user(host).with_login(lead.post("/hosts/{host}/keys", "\{}"), token_at: "key")
-}
-
-// This drains a full bucket under the policy that a fleet starts with.
+// Under the policy that a fleet starts with, `storm` only just drains a full bucket, and `loud` is
+// far more than that takes.
 pub const storm = 300_000
+pub const loud = 900_000
+
+// The paths of two lines.
+pub const disk = "/hosts/db1/lines/disk"
+pub const nic = "/hosts/db1/lines/nic"
 
 pub fn this_second() -> Int { checkpoint().at / 1000 }
 
-pub fn report_body(second: Int, counts: [(Str, Int)], replaced: List<Text> = []) -> Text {
+pub fn next_second() { wait(Duration.from_ms(1100 - checkpoint().at % 1000)) }
+
+// Tests send their reports through an Agent:
+// - `report`, if no time has to pass.
+// - `tick`, if reports have to keep pace with the clock, as they do for a hold to end.
+// - `repeat`, to send the last of those again.
+// - `send`, to choose the second or the JSON, to see the whole reply, or if the report may fail.
+//
+// The first three return the lines to mask, as `mask_in` does.
+pub type Agent { pub readonly client: TestClient, next_second: Int, last_body: Text = "" }
+
+// Its reports are numbered from 30 seconds ago.
+pub fn Agent.new(take client: TestClient) -> Agent {
+  Agent { client, next_second: this_second() - 30 }
+}
+
+// Adds a host, and returns its agent.
+pub fn new_agent(lead: TestClient, host: Str) -> Agent {
+  expect add_host(lead, host).status() == 201
+  Agent(as_user(host).with_login(lead.post("/hosts/{host}/keys", "\{}"), token_at: "key"))
+}
+
+// Reports the agent's next second at once, and expects that to be counted.
+pub fn Agent.report(edit self, counts: List<(Text, Int)>, replaced: List<Text> = []) -> Text {
+  @last_body = report_body(@next_second, counts, replaced)
+  @next_second += 1
+  reply = @send(@last_body)
+  expect reply.json_at("counted") == "true"
+  mask_in(reply)
+}
+
+// Waits for the clock's next second, and reports that.
+pub fn Agent.tick(edit self, counts: List<(Text, Int)>, replaced: List<Text> = []) -> Text {
+  next_second()
+  @next_second = this_second()
+  @report(counts, replaced)
+}
+
+pub fn Agent.repeat(self) -> Text {
+  reply = @send(@last_body)
+  expect reply.json_at("counted") == "false"
+  mask_in(reply)
+}
+
+// This expects nothing, and the agent doesn't remember it.
+pub fn Agent.send(self, body: Str) -> Reply { @client.post("/reports", body) }
+
+pub fn report_body(second: Int, counts: List<(Text, Int)>, replaced: List<Text> = []) -> Text {
   var fields = json.object()
   for (line, count) in counts { fields = fields.put(line, count) }
   var body = json.object().put("second", second).object("counts", fields)
@@ -87,22 +134,18 @@ pub fn report_body(second: Int, counts: [(Str, Int)], replaced: List<Text> = [])
   body.finish()
 }
 
-pub fn next_second() { wait(Duration.from_ms(1100 - checkpoint().at % 1000)) }
+// A body for this second, with `counts` and any fields that follow it just as they're written.
+pub fn raw_body(counts: Str) -> Text { "\{\"second\":{this_second()},\"counts\":{counts}}" }
 
-// Waits for the next second, reports it, and returns the lines to mask, with commas between them.
-pub fn tick(agent: TestClient, counts: [(Str, Int)]) -> Text {
-  next_second()
-  mask_in(agent.post("/reports", report_body(this_second(), counts)))
-}
-
+// The lines to mask, with commas between them.
 pub fn mask_in(reply: Reply) -> Text {
   List.filled_by(reply.int_at("mask.size"), i => reply.text_at("mask.{i}")).join(",")
 }
 
 // Reports silence until nothing is masked, and returns how many seconds that took.
-pub fn seconds_to_release(agent: TestClient) -> Int {
+pub fn Agent.seconds_to_release(edit self) -> Int {
   for seconds in 1..200 {
-    if tick(agent, []) == "" { return seconds }
+    if @tick([]) == "" { return seconds }
   }
 
   panic("the line was never released")
@@ -113,35 +156,6 @@ pub fn give_order(person: TestClient, path: Str, action: Str, seconds: Int? = no
   var fields = json.object().put("action", action).put("reason", "ticket 41")
   if seconds is some(length) { fields = fields.put("seconds", length) }
   person.put("{path}/order", fields.finish())
-}
-
-// An agent whose first report is for 30 seconds ago, and each later one for the next second.
-pub data Agent { client: TestClient, next_second: Int, last_body: Text = "" }
-
-pub fn Agent.new(lead: TestClient, host: Str) -> Agent {
-  Agent { client: new_agent(lead, host), next_second: this_second() - 30 }
-}
-
-// Returns the lines to mask, with commas between them.
-pub fn Agent.report(edit self, counts: [(Str, Int)], replaced: List<Text> = []) -> Text {
-  @last_body = report_body(@next_second, counts, replaced)
-  @next_second += 1
-  reply = @client.post("/reports", @last_body)
-  expect reply.json_at("counted") == "true"
-  mask_in(reply)
-}
-
-// Sends `counts`, and any fields that follow it, just as they're written.
-pub fn Agent.send(edit self, counts: Str) -> Reply {
-  @last_body = "\{\"second\":{@next_second},\"counts\":{counts}}"
-  @next_second += 1
-  @client.post("/reports", @last_body)
-}
-
-pub fn Agent.repeat(self) -> Text {
-  reply = @client.post("/reports", @last_body)
-  expect reply.json_at("counted") == "false"
-  mask_in(reply)
 }
 
 // The names of the lines in a list, with commas between them.

@@ -152,14 +152,14 @@ test "a nearly full host keeps the lines that a plain model does" (steps: [Step;
     _ = lead.put("/policy", json.encode(with_capacity(1000)))
     var model = Model {}, second = this_second()
     others = List.filled_by(10_000 - places, i => "~{i}")
-    _ = agent.post("/reports", report_body(second, others.map(name => (name[..], 500))))
+    _ = agent.send(report_body(second, others.map(name => (name, 500))))
 
     for step in opening + copy steps[..] {
       match step {
         :report(loads, swaps, has_unusable) => {
           second += 1
           counts = Map.of_pairs(loads)
-          var named = counts.map((wire, load) => (wire.label, load.count))
+          var named = counts.map((wire, load) => (Text(wire.label), load.count))
           var ignored = model.report(counts, swaps)
           if has_unusable {
             named.insert(0, ("a/b", 5000))
@@ -167,11 +167,11 @@ test "a nearly full host keeps the lines that a plain model does" (steps: [Step;
           }
 
           replaced: List<Text> = swaps.map(wire => wire.label)
-          reply = agent.post("/reports", report_body(second, named, replaced))
+          reply = agent.send(report_body(second, named, replaced))
           expect reply.json_at("ignored") == json.encode(ignored) and mask_in(reply) == model.mask()
         }
         :repeat(wire) => {
-          reply = agent.post("/reports", report_body(second, [(wire.label, 5000)]))
+          reply = agent.send(report_body(second, [(wire.label, 5000)]))
           expect reply.json_at("ignored") == "[]" and mask_in(reply) == model.mask()
         }
         :release(wire) => {
