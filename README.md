@@ -284,5 +284,5 @@ other fields, the live events, and that holds and orders survive crashes and dis
 neither a stranger nor another host's agent can tell from a reply that a line is held, or that someone
 was invited. So are that a count is the same however it's written, which reports are refused, what
 `/healthz` answers, which keys are orphaned, and the advice on lost answers and on steps of the clocks.
-src/model.tests compares the whole server with a plain model, and src/spare_model.tests does that for a
+src/model.tests compares the whole server with a plain model, and src/full_host_model.tests does that for a
 host that's nearly full.

@@ -1,13 +1,18 @@
 // A host with 10,000 lines, where a new line can only take the place of a spare one.
+// full_host_model.tests compares one with a plain model.
 import json
 import tasks
 import server/scenarios { TestClient, wait }
 import ./policy { first_policy }
 import ./scene {
-  give_order, log_in, loud, mask_in, new_agent, report_body, this_second, with_server,
+  give_order, log_in, loud, mask_in, new_agent, report_body, storm, this_second, with_server,
 }
 
 with scenarios
+
+// A line that raises this many isn't quarantined, but its bucket takes three seconds to fill again,
+// and until then it can't make room for another.
+const busy = 200_000
 
 fn name_of(index: Int) -> Text { "v{index.zero_pad(4)}" }
 
@@ -44,6 +49,39 @@ fn answer(counted: Bool, mask: List<Text>, ignored: List<Text>, last_second: Int
     .finish()
 }
 
+test "a host takes lines up to its 10,000th, from a report or by tuning" {
+  set_time_limit(120s)
+  with_server(() => {
+    lead = log_in("lead")
+    var agent = new_agent(lead, "db1")
+    names = List.filled_by(9_998, i => "line {i}")
+    _ = agent.tick(names.map(name => (name, busy)))
+    policy = json.encode(first_policy)
+    expect lead.put("/hosts/db1/lines/disk/policy", policy).status() == 200
+
+    counts: List<(Text, Int)> = [("nic", storm), ("usb", storm), ("disk", storm)]
+    reply = agent.send(report_body(this_second() + 1, counts))
+    expect mask_in(reply) == "disk,nic" and reply.json_at("ignored") == `["usb"]`
+    refused = lead.put("/hosts/db1/lines/usb/policy", policy)
+    expect refused.status() == 409
+    expect refused.text_at("message") == "A host can have at most 10,000 lines."
+    expect lead.put("/hosts/db1/lines/nic/policy", policy).status() == 200
+    expect new_agent(lead, "db10").tick([("usb", storm)]) == "usb"
+  })
+}
+
+test "a line that can't be added doesn't leave the host's other lines unguarded" {
+  set_time_limit(120s)
+  with_server(() => {
+    var agent = new_agent(log_in("lead"), "db1")
+    (extra, has_room) = each(("one too many", false), ("gpu/mmu", true))
+    others = List.filled_by(if has_room { 0 } else { 9_998 }, i => "line {i}")
+    expect agent.tick([("disk", storm), ("nic", 0)] + others.map(name => (name, busy))) == "disk"
+
+    expect agent.tick([(extra, 0), ("nic", storm)]) == "disk,nic"
+  })
+}
+
 test "a new line takes the first spare line's place, from a report that counts or by tuning" {
   set_time_limit(120s)
   with_server(() => {
@@ -76,7 +114,7 @@ test "a line isn't spare if it's held, has offended, has spent tokens, is tuned 
     agent = new_agent(lead, "db2")
     now = this_second()
     var counts = ten_thousand()
-    for index, count in [loud, loud, 200_000] { counts[index].1 = count }
+    for index, count in [loud, loud, busy] { counts[index].1 = count }
     _ = agent.send(report_body(now - 30, counts))
     expect lead.post("/hosts/db2/lines/v0001/release", "").status() == 200
     expect tune(lead, "db2", "v0003") == 200
@@ -193,7 +231,7 @@ test "when a report and an engineer want the last spare line's place, one of the
     lead = log_in("lead")
     agent = new_agent(lead, "db1")
     now = this_second()
-    var counts = ten_thousand(200_000)
+    var counts = ten_thousand(busy)
     counts[7].1 = 0
     _ = agent.send(report_body(now - 30, counts))
 

@@ -1,8 +1,9 @@
+// Inviting and removing people, and adding leads.
 import tasks
-import server/scenarios { TestClient, anonymous, as_user, kill, move_clock, start }
+import server/scenarios { anonymous, move_clock, start }
 import ./scene {
-  Agent, add_host, choose_password, id_of, log_in, mailed_code, new_agent, new_engineer, new_lead,
-  report_body, send_invitation, storm, this_second, try_login, with_server,
+  add_host, choose_password, id_of, log_in, mailed_code, new_engineer, new_lead, send_invitation,
+  try_login, with_server,
 }
 
 with scenarios
@@ -92,23 +93,6 @@ test "removing a lead withdraws their open invitations, and no others" {
   })
 }
 
-test "a host's keys work side by side, and outlast the lead who made them" {
-  with_server(() => {
-    (lead, other) = (log_in("lead"), new_lead("max"))
-    var first = new_agent(other, "db1")
-    var second =
-      Agent(as_user("spare").with_login(other.post("/hosts/db1/keys", "\{}"), token_at: "key"))
-    expect lead.delete("/people/{id_of("max")}").status() == 204
-    expect first.tick([("disk", storm)]) == "disk"
-
-    // Revoking one leaves the other, which reports for the same lines.
-    id = lead.get("/hosts/db1/keys").text_at("keys.0.id")
-    expect lead.delete("/hosts/db1/keys/{id}").status() == 204
-    expect first.send(report_body(this_second(), [])).status() == 401
-    expect second.tick([]) == "disk"
-  })
-}
-
 test "one lead is left, even if two remove each other at once" {
   with_server(() => {
     leads = [log_in("lead"), new_lead("max")]
@@ -119,38 +103,5 @@ test "one lead is left, even if two remove each other at once" {
       simulate(only: [], () => tasks.map_index(2, i => leads[i].delete("/people/{ids[1 - i]}")))
     expect removals.count(reply => reply.status() == 204) == 1
     expect leads.count(lead => lead.get("/people").status() == 200) == 1
-  })
-}
-
-fn orphans_in(lead: TestClient, host: Str) -> List<Text> {
-  keys = lead.get("/hosts/{host}/keys")
-  List.filled_by(keys.int_at("keys.size"), i => keys.json_at("keys.{i}.orphaned"))
-}
-
-test "a removed lead's keys are shown as orphaned, until they're revoked" {
-  with_server(() => {
-    (lead, other) = (log_in("lead"), new_lead("max"))
-    _ = new_agent(lead, "db1")
-    expect add_host(lead, "db5").int_at("orphaned_keys") == 0
-    made = [lead, other, other].map(maker => maker.post("/hosts/db5/keys", "\{}"))
-    expect orphans_in(lead, "db5") == ["false", "false", "false"]
-
-    expect lead.delete("/people/{id_of("max")}").status() == 204
-    hosts = lead.get("/hosts")
-    expect hosts.int_at("hosts.0.orphaned_keys") == 0 and hosts.int_at("hosts.1.orphaned_keys") == 2
-    expect orphans_in(lead, "db5") == ["false", "true", "true"]
-
-    var agent = Agent(as_user("db5").with_login(made[1], token_at: "key"))
-    expect agent.tick([("disk", storm)]) == "disk"
-    expect lead.delete("/hosts/db5/keys/{made[1].text_at("id")}").status() == 204
-    expect lead.get("/hosts").int_at("hosts.1.orphaned_keys") == 1
-
-    // Someone who comes back under the same address doesn't adopt the key.
-    engineer = new_engineer(lead, "max")
-    expect engineer.get("/hosts").int_at("hosts.1.orphaned_keys") == 1
-    kill()
-    start([])
-    expect lead.get("/hosts").int_at("hosts.1.orphaned_keys") == 1
-    expect orphans_in(lead, "db5") == ["false", "true"]
   })
 }

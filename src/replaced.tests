@@ -1,11 +1,11 @@
 // Reports that say a line's device has been swapped, as engineers and agents see them.
 import json
 import tasks
-import server/scenarios { Reply, TestClient, move_clock, power_loss, start }
+import server/scenarios { TestClient, move_clock, power_loss, start }
 import ./policy { first_policy, Policy }
 import ./scene {
   Agent, give_order, hold_length, listed, log_in, loud, mask_in, moment_at, new_agent, new_engineer,
-  next_second, nic, raw_body, report_body, this_second, with_server,
+  next_second, nic, report_body, this_second, with_server,
 }
 
 with scenarios
@@ -111,24 +111,6 @@ test "a name that the host doesn't have is passed over, and one that's listed tw
 
     _ = agent.tick([], ["x", "x"])
     expect lead.get(x).int_at("level") == 250_000 and lead.get(x).json_at("replaced_at") != "null"
-  })
-}
-
-test "`replaced` may be null or empty, and otherwise has to be a list of strings" {
-  with_server(() => {
-    lead = log_in("lead")
-    var agent = new_agent(lead, "db6")
-    x = "/hosts/db6/lines/x"
-    _ = agent.tick([("x", 290_000)])
-    next_second()
-    for bad in [`"x"`, `["x",7]`, `["x",null]`, `[["x"]]`, `{"x":1}`, `{}`, `""`, `0`, `false`] {
-      expect agent.send(raw_body("\{},\"replaced\":{bad}")).status() == 400
-    }
-
-    expect lead.get(x).int_at("level") == 10_000
-    nothing = each("null", "[]")
-    expect agent.send(raw_body("\{},\"replaced\":{nothing}")).json_at("counted") == "true"
-    expect lead.get(x).int_at("level") == 60_000 and lead.get(x).json_at("replaced_at") == "null"
   })
 }
 

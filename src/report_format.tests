@@ -1,4 +1,4 @@
-// The ways in which agents write their reports, and which of those are refused.
+// The ways in which agents write their reports, and which of those are refused as malformed.
 import json
 import server/scenarios { anonymous, wait }
 import ./bucket { Count }
@@ -107,6 +107,35 @@ test "a malformed report is refused whole, and the service stays healthy" {
     expect lead.get("/hosts").json_at("hosts.0.last_report") == "null"
     wait(1s)
     expect anonymous().get("/healthz").status() == 200
+  })
+}
+
+test "a bad report is refused, and the largest count isn't" {
+  with_server(() => {
+    var agent = new_agent(log_in("lead"), "db1")
+    for counts in [`{"a":-1}`, `{"a":1.5}`, `{"a":1,"a":2}`] {
+      expect agent.send("\{\"second\":{this_second()},\"counts\":{counts}}").status() == 400
+    }
+
+    expect agent.tick([("a", Int.max_value())]) == "a"
+  })
+}
+
+test "`replaced` may be null or empty, and otherwise has to be a list of strings" {
+  with_server(() => {
+    lead = log_in("lead")
+    var agent = new_agent(lead, "db6")
+    x = "/hosts/db6/lines/x"
+    _ = agent.tick([("x", 290_000)])
+    next_second()
+    for bad in [`"x"`, `["x",7]`, `["x",null]`, `[["x"]]`, `{"x":1}`, `{}`, `""`, `0`, `false`] {
+      expect agent.send(raw_body("\{},\"replaced\":{bad}")).status() == 400
+    }
+
+    expect lead.get(x).int_at("level") == 10_000
+    nothing = each("null", "[]")
+    expect agent.send(raw_body("\{},\"replaced\":{nothing}")).json_at("counted") == "true"
+    expect lead.get(x).int_at("level") == 60_000 and lead.get(x).json_at("replaced_at") == "null"
   })
 }
 

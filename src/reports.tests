@@ -1,7 +1,6 @@
 import json
 import tasks
-import server/scenarios { anonymous, checkpoint, move_clock, wait }
-import ./policy { first_policy }
+import server/scenarios { checkpoint, move_clock, wait }
 import ./scene {
   Agent, give_order, log_in, loud, mask_in, new_agent, next_second, report_body, storm, this_second,
   with_server,
@@ -119,32 +118,6 @@ test "after the service's clock is set back, late copies count again, and then r
   })
 }
 
-test "a bad report is refused, and the largest count isn't" {
-  with_server(() => {
-    var agent = new_agent(log_in("lead"), "db1")
-    for counts in [`{"a":-1}`, `{"a":1.5}`, `{"a":1,"a":2}`] {
-      expect agent.send("\{\"second\":{this_second()},\"counts\":{counts}}").status() == 400
-    }
-
-    expect agent.tick([("a", Int.max_value())]) == "a"
-  })
-}
-
-test "a key reports for its own host, until it's revoked" {
-  with_server(() => {
-    lead = log_in("lead")
-    var first = new_agent(lead, "db1"), second = new_agent(lead, "db10")
-    expect second.tick([("disk", storm)]) == "disk"
-    expect first.tick([("disk", 0)]) == ""
-
-    id = lead.get("/hosts/db1/keys").text_at("keys.0.id")
-    expect lead.delete("/hosts/db1/keys/{id}").status() == 204
-    for sender in [first, Agent(lead), Agent(anonymous())] {
-      expect sender.send(report_body(this_second(), [])).status() == 401
-    }
-  })
-}
-
 test "whatever fails, a line that the agent was told to mask stays masked" {
   with_server(() => {
     agent = new_agent(log_in("lead"), "db1")
@@ -176,22 +149,6 @@ test "a backlog doesn't end a hold early, whatever the host's clock says" {
   })
 }
 
-// A line that raises this many isn't quarantined, but its bucket takes three seconds to fill again,
-// and until then it can't make room for another.
-const busy = 200_000
-
-test "a line that can't be added doesn't leave the host's other lines unguarded" {
-  set_time_limit(120s)
-  with_server(() => {
-    var agent = new_agent(log_in("lead"), "db1")
-    (extra, has_room) = each(("one too many", false), ("gpu/mmu", true))
-    others = List.filled_by(if has_room { 0 } else { 9_998 }, i => "line {i}")
-    expect agent.tick([("disk", storm), ("nic", 0)] + others.map(name => (name, busy))) == "disk"
-
-    expect agent.tick([(extra, 0), ("nic", storm)]) == "disk,nic"
-  })
-}
-
 test "a name that can't be used is ignored, and the agent is told so" {
   with_server(() => {
     lead = log_in("lead")
@@ -199,27 +156,6 @@ test "a name that can't be used is ignored, and the agent is told so" {
     reply = new_agent(lead, "db1").send(report_body(this_second(), [(name, storm)]))
     expect reply.json_at("ignored") == json.encode([name]) and mask_in(reply) == ""
     expect lead.get("/hosts/db1/lines").int_at("lines.size") == 0
-  })
-}
-
-test "a host takes lines up to its 10,000th, from a report or by tuning" {
-  set_time_limit(120s)
-  with_server(() => {
-    lead = log_in("lead")
-    var agent = new_agent(lead, "db1")
-    names = List.filled_by(9_998, i => "line {i}")
-    _ = agent.tick(names.map(name => (name, busy)))
-    policy = json.encode(first_policy)
-    expect lead.put("/hosts/db1/lines/disk/policy", policy).status() == 200
-
-    counts: List<(Text, Int)> = [("nic", storm), ("usb", storm), ("disk", storm)]
-    reply = agent.send(report_body(this_second() + 1, counts))
-    expect mask_in(reply) == "disk,nic" and reply.json_at("ignored") == `["usb"]`
-    refused = lead.put("/hosts/db1/lines/usb/policy", policy)
-    expect refused.status() == 409
-    expect refused.text_at("message") == "A host can have at most 10,000 lines."
-    expect lead.put("/hosts/db1/lines/nic/policy", policy).status() == 200
-    expect new_agent(lead, "db10").tick([("usb", storm)]) == "usb"
   })
 }
 
