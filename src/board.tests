@@ -1,7 +1,8 @@
-import server/scenarios { anonymous, power_loss, start }
+// The lists of lines that engineers are shown, and the board's live events.
+import server/scenarios { anonymous, move_clock, power_loss, start }
 import ./scene {
-  choose_password, id_of, listed, log_in, mailed_code, new_agent, new_engineer, storm, this_second,
-  with_server,
+  choose_password, disk, give_order, id_of, lift_order, listed, log_in, loud, mailed_code,
+  new_agent, new_engineer, nic, storm, this_second, with_server,
 }
 
 with scenarios
@@ -27,10 +28,29 @@ test "the board lists just the quarantined lines, in pages, and survives a power
     expect ann.get("/hosts/db1/lines").int_at("lines.size") == 2
     next = ann.get("/hosts/db1/lines?limit=1").text_at("next")
     expect ann.get("/hosts/db1/lines?from={next}").text_at("lines.0.line") == "nic"
-    nic = ann.get("/hosts/db1/lines/nic")
-    expect nic.int_at("level") == 230_000 and nic.json_at("hold") == "null"
+    free = ann.get(nic)
+    expect free.int_at("level") == 230_000 and free.json_at("hold") == "null"
     expect ann.get("/hosts/db1/lines/usb").status() == 404
     expect ann.get("/hosts/db2/lines").status() == 404
+  })
+}
+
+test "the orders and the board are sorted by host and line, and come in pages" {
+  with_server(() => {
+    lead = log_in("lead")
+    for host in ["db10", "db1"] {
+      var agent = new_agent(lead, host)
+      _ = give_order(lead, "/hosts/{host}/lines/b", "mask")
+      _ = give_order(lead, "/hosts/{host}/lines/a", "watch")
+      _ = agent.report([("a", loud), ("idle", 0)])
+    }
+
+    path = each("/orders", "/board")
+    first = lead.get("{path}?limit=3")
+    expect listed(lead, "{path}?limit=3") == "a,b,a" and first.text_at("lines.2.host") == "db10"
+    expect first.json_at("lines.0") == lead.get("/hosts/db1/lines/a").body
+    rest = "{path}?from={first.text_at("next")}"
+    expect listed(lead, rest) == "b" and lead.get(rest).text_at("lines.0.host") == "db10"
   })
 }
 
@@ -105,6 +125,48 @@ test "a watcher hears when one line replaces another, and when a held line's hos
     expect live.read_for(2s).size == 1
     expect lead.delete("/hosts/db1").status() == 204
     expect live.read_for(2s).size == 1
+  })
+}
+
+test "a watcher hears of each order that's given or ends, even off the board" {
+  with_server(() => {
+    lead = log_in("lead")
+    var agent = new_agent(lead, "db1")
+    live = lead.stream("/board/events")
+    _ = live.next(2s)
+
+    // The store's clock now stands still for a while, so these two orders are just the same.
+    move_clock(-10s)
+    first = give_order(lead, disk, "watch").body
+    expect live.read_for(2s).size == 1
+    expect give_order(lead, disk, "watch").body == first and live.read_for(2s).size == 1
+
+    expect lift_order(lead, disk) == 204 and live.read_for(2s).size == 1
+    expect lift_order(lead, disk) == 204 and live.read_for(10s).is_empty()
+
+    _ = give_order(lead, disk, "watch", 1)
+    _ = give_order(lead, nic, "watch")
+    _ = live.read_for(2s)
+    expect agent.report([]) == "" and live.read_for(2s).size == 1
+    expect lead.delete("/hosts/db1").status() == 204 and live.read_for(2s).size == 1
+  })
+}
+
+test "a watcher hears when a masked line is held or released, and not of further storms" {
+  with_server(() => {
+    lead = log_in("lead")
+    var agent = new_agent(lead, "db1")
+    _ = give_order(lead, nic, "mask")
+    _ = give_order(lead, disk, "watch")
+    _ = agent.report([("disk", loud)])
+    live = lead.stream("/board/events")
+    _ = live.next(2s)
+
+    _ = agent.report([("nic", loud)])
+    expect live.read_for(2s).size == 1
+    _ = agent.report([("disk", loud), ("nic", loud)])
+    expect live.read_for(2s).is_empty()
+    expect lead.post("{nic}/release", "").status() == 200 and live.read_for(2s).size == 1
   })
 }
 

@@ -1,3 +1,4 @@
+// Releasing a line by hand, and tuning the policies. Orders are in order.tests.
 import json
 import tasks
 import server/scenarios { TestClient }

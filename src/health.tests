@@ -125,6 +125,17 @@ test "every monitor hears of it when several agents' reports can't be saved at o
   })
 }
 
+test "/healthz can't tell that the service's clock is wrong" {
+  with_server(() => {
+    agent = new_agent(log_in("lead"), "db1")
+    body = report_body(this_second(), [("nic", storm)])
+    move_clock(each(-1h, 1h))
+    expect agent.send(body).text_at("error") == "clock_skew"
+    wait(1s)
+    expect anonymous().get("/healthz").status() == 200
+  })
+}
+
 test "a wrong clock doesn't prolong the trouble that a full disk began" {
   with_server(() => {
     agent = new_agent(log_in("lead"), "db1")

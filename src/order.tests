@@ -1,16 +1,14 @@
 // Standing orders, as engineers and agents see them.
 import json
 import tasks
-import server/scenarios { Reply, TestClient, move_clock, power_loss, start, wait }
+import server/scenarios { TestClient, power_loss, start, wait }
 import ./policy { first_policy, Policy }
 import ./scene {
-  disk, give_order, hold_length, id_of, listed, log_in, loud, moment_at, new_agent, new_engineer,
-  nic, report_body, this_second, with_server,
+  disk, give_order, hold_length, id_of, lift_order, listed, log_in, loud, moment_at, new_agent,
+  new_engineer, nic, report_body, this_second, with_server,
 }
 
 with scenarios
-
-fn lift(person: TestClient, path: Str) -> Int { person.delete("{path}/order").status() }
 
 test "a mask order masks a line that isn't quarantined, until it's lifted" {
   with_server(() => {
@@ -33,7 +31,7 @@ test "a mask order masks a line that isn't quarantined, until it's lifted" {
     start([])
     expect agent.report([]) == "nic"
 
-    expect lift(ann, nic) == 204 and lift(ann, nic) == 204
+    expect lift_order(ann, nic) == 204 and lift_order(ann, nic) == 204
     expect agent.report([]) == ""
     expect listed(ann, "/board") == "" and listed(ann, "/orders") == ""
   })
@@ -46,7 +44,7 @@ test "holds and offenses go on under a mask order, and a release ends only the q
     var agent = new_agent(lead, "db1")
     _ = agent.report([("nic", loud)])
     hold = ann.get(nic).json_at("hold")
-    expect give_order(ann, nic, "mask").status() == 200 and lift(ann, nic) == 204
+    expect give_order(ann, nic, "mask").status() == 200 and lift_order(ann, nic) == 204
     expect ann.get(nic).json_at("hold") == hold and agent.report([]) == "nic"
 
     order = give_order(ann, nic, "mask").json_at("order")
@@ -87,7 +85,7 @@ test "a watch order releases a line, and counts its storms until it's lifted" {
     expect listed(ann, "/board") == ""
 
     // An empty bucket is an offense only when a report drains it again.
-    expect agent.report([("disk", loud)]) == "" and lift(ann, disk) == 204
+    expect agent.report([("disk", loud)]) == "" and lift_order(ann, disk) == 204
     lifted = ann.get(disk)
     expect lifted.int_at("level") == 0 and lifted.json_at("hold") == "null"
     expect listed(ann, "/board") == ""
@@ -154,36 +152,18 @@ test "an order that's malformed, or isn't an engineer's, changes nothing" {
       expect ann.put("{nic}/order", bad).status() == 400
     }
 
-    expect give_order(agent.client, nic, "mask").status() == 401 and lift(agent.client, nic) == 401
+    expect give_order(agent.client, nic, "mask").status() == 401
+      and lift_order(agent.client, nic) == 401
     expect agent.client.get("/orders").status() == 401
     expect ann.get(nic).json_at("order") == order
 
     expect give_order(ann, "/hosts/db2/lines/nic", "mask").status() == 404
     expect give_order(ann, "/hosts/db1/lines/{"a".repeat(129)}", "mask").status() == 404
-    expect lift(ann, "/hosts/db1/lines/usb") == 404
+    expect lift_order(ann, "/hosts/db1/lines/usb") == 404
 
     reason = "é".repeat(200)
     given = ann.put("{nic}/order", `{"action":"mask","reason":"?"}`.replace("?", reason))
     expect given.status() == 200 and ann.get(nic).text_at("order.reason") == reason
-  })
-}
-
-test "the orders and the board are sorted by host and line, and come in pages" {
-  with_server(() => {
-    lead = log_in("lead")
-    for host in ["db10", "db1"] {
-      var agent = new_agent(lead, host)
-      _ = give_order(lead, "/hosts/{host}/lines/b", "mask")
-      _ = give_order(lead, "/hosts/{host}/lines/a", "watch")
-      _ = agent.report([("a", loud), ("idle", 0)])
-    }
-
-    path = each("/orders", "/board")
-    first = lead.get("{path}?limit=3")
-    expect listed(lead, "{path}?limit=3") == "a,b,a" and first.text_at("lines.2.host") == "db10"
-    expect first.json_at("lines.0") == lead.get("/hosts/db1/lines/a").body
-    rest = "{path}?from={first.text_at("next")}"
-    expect listed(lead, rest) == "b" and lead.get(rest).text_at("lines.0.host") == "db10"
   })
 }
 
@@ -210,48 +190,6 @@ test "an order outlasts its giver and tuning, and goes with its host" {
     expect lead.delete("/hosts/db1").status() == 204
     expect live.read_for(2s).size == 1
     expect listed(lead, "/board") == "" and listed(lead, "/orders") == ""
-  })
-}
-
-test "a watcher hears of each order that's given or ends, even off the board" {
-  with_server(() => {
-    lead = log_in("lead")
-    var agent = new_agent(lead, "db1")
-    live = lead.stream("/board/events")
-    _ = live.next(2s)
-
-    // The store's clock now stands still for a while, so these two orders are just the same.
-    move_clock(-10s)
-    first = give_order(lead, disk, "watch").body
-    expect live.read_for(2s).size == 1
-    expect give_order(lead, disk, "watch").body == first and live.read_for(2s).size == 1
-
-    expect lift(lead, disk) == 204 and live.read_for(2s).size == 1
-    expect lift(lead, disk) == 204 and live.read_for(10s).is_empty()
-
-    _ = give_order(lead, disk, "watch", 1)
-    _ = give_order(lead, nic, "watch")
-    _ = live.read_for(2s)
-    expect agent.report([]) == "" and live.read_for(2s).size == 1
-    expect lead.delete("/hosts/db1").status() == 204 and live.read_for(2s).size == 1
-  })
-}
-
-test "a watcher hears when a masked line is held or released, and not of further storms" {
-  with_server(() => {
-    lead = log_in("lead")
-    var agent = new_agent(lead, "db1")
-    _ = give_order(lead, nic, "mask")
-    _ = give_order(lead, disk, "watch")
-    _ = agent.report([("disk", loud)])
-    live = lead.stream("/board/events")
-    _ = live.next(2s)
-
-    _ = agent.report([("nic", loud)])
-    expect live.read_for(2s).size == 1
-    _ = agent.report([("disk", loud), ("nic", loud)])
-    expect live.read_for(2s).is_empty()
-    expect lead.post("{nic}/release", "").status() == 200 and live.read_for(2s).size == 1
   })
 }
 
@@ -308,7 +246,7 @@ test "giving, replacing and lifting an order leave a line's own policy and its t
       expect line.body.replace(line.json_at("order"), "null") == before.body
     }
 
-    expect lift(lead, nic) == 204 and lead.get(nic).body == before.body
+    expect lift_order(lead, nic) == 204 and lead.get(nic).body == before.body
     expect agent.report([("nic", 49)]) == "" and lead.get(nic).int_at("level") == 1
     expect agent.report([("nic", 11)]) == "nic"
   })

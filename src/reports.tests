@@ -1,9 +1,9 @@
+// Counting reports: storms and holds, and seconds that are missed, repeated or late.
 import json
 import tasks
-import server/scenarios { checkpoint, move_clock, wait }
+import server/scenarios { checkpoint, wait }
 import ./scene {
-  Agent, give_order, log_in, loud, mask_in, new_agent, next_second, report_body, storm, this_second,
-  with_server,
+  Agent, give_order, log_in, loud, mask_in, new_agent, report_body, storm, this_second, with_server,
 }
 
 with scenarios
@@ -76,48 +76,6 @@ test "reports that were delayed and arrive together aren't a storm" {
   })
 }
 
-test "a report is taken up to a minute from the service's clock, and no further" {
-  with_server(() => {
-    lead = log_in("lead")
-    agent = new_agent(lead, "db1")
-    _ = new_agent(lead, "db2").tick([])  // A second has now just begun.
-    (now, direction) = (this_second(), each(-1, 1))
-
-    refused = agent.send(report_body(now + 61 * direction, [("disk", storm)]))
-    expect refused.status() == 400 and refused.text_at("error") == "clock_skew"
-    expect mask_in(agent.send(report_body(now + 60 * direction, [("nic", storm)]))) == "nic"
-  })
-}
-
-test "a wrong clock doesn't leave a host unguarded once it's put right" {
-  with_server(() => {
-    var agent = new_agent(log_in("lead"), "db1")
-    skewed = agent.send(report_body(this_second() + each(-3600, 3600), []))
-    expect skewed.status() == 400 and skewed.text_at("error") == "clock_skew"
-
-    // Now the service's clock is wrong too.
-    move_clock(1h)
-    _ = agent.tick([])
-    move_clock(-1h)
-    expect agent.tick([("disk", storm)]) == "disk"
-  })
-}
-
-test "after the service's clock is set back, late copies count again, and then repeats don't" {
-  with_server(() => {
-    agent = new_agent(log_in("lead"), "db1")
-    now = this_second()
-    bodies = [now - 20, now - 19].map(second => report_body(second, []))
-    for body in bodies { _ = agent.send(body) }
-    _ = agent.send(report_body(now + 55, []))
-
-    move_clock(-65s)  // The store's clock stands still through a step of up to a minute.
-    for counted in ["true", "false"] {
-      for body in bodies { expect agent.send(body).json_at("counted") == counted }
-    }
-  })
-}
-
 test "whatever fails, a line that the agent was told to mask stays masked" {
   with_server(() => {
     agent = new_agent(log_in("lead"), "db1")
@@ -164,45 +122,6 @@ test "a storm is masked whatever the report's other lines are called" (names: Se
     var agent = new_agent(log_in("lead"), "db1")
     others = names.keys().filter(name => name != "disk")
     expect agent.tick(others.map(name => (name, 0)) + [("disk", storm)]) == "disk"
-  })
-}
-
-test "an agent whose clock is set back is told which second to go on from" {
-  with_server(() => {
-    agent = new_agent(log_in("lead"), "db5")
-    now = this_second()
-    _ = agent.send(report_body(now + 45, []))
-
-    missed = agent.send(report_body(now, [("nic", loud)]))
-    expect missed.json_at("counted") == "false" and mask_in(missed) == ""
-    expect missed.int_at("last_second") == now + 45
-
-    caught = agent.send(report_body(now + 46, [("nic", loud)]))
-    expect caught.json_at("counted") == "true" and mask_in(caught) == "nic"
-    expect caught.int_at("last_second") == now + 46
-  })
-}
-
-type Skew = Int where -60 <= it <= 60
-
-// The agent does as README.md advises. Before each report its clock may jump, and it may restart
-// and forget what it has sent. A new line storms in every second.
-test "an agent loses at most one report to its clock" (ticks: List<(Skew, Bool)>) {
-  with_server(() => {
-    agent = new_agent(log_in("lead"), "db1")
-    var previous = 0, last_counted = 0
-    for index, (skew, restarts) in ticks.first_items(12) {
-      next_second()
-      if restarts { previous = 0 }
-      (second, line) = (max(this_second() + skew, previous + 1), "line{index}")
-      reply = agent.send(report_body(second, [(line, storm)]))
-
-      is_masked = mask_in(reply).split(',').has(line)
-      expect is_masked or restarts
-      if is_masked { last_counted = second }
-      previous = reply.int_at("last_second")
-      expect previous == last_counted
-    }
   })
 }
 

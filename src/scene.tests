@@ -158,6 +158,8 @@ pub fn give_order(person: TestClient, path: Str, action: Str, seconds: Int? = no
   person.put("{path}/order", fields.finish())
 }
 
+pub fn lift_order(person: TestClient, path: Str) -> Int { person.delete("{path}/order").status() }
+
 // The names of the lines in a list, with commas between them.
 pub fn listed(person: TestClient, path: Str) -> Text {
   page = person.get(path)

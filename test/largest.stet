@@ -1,7 +1,4 @@
-// Runs the built server with the largest report that it allows: 10,000 lines with the longest
-// names, all storming at once, and each taking the place of a spare line. Then each line gets an
-// order with the longest reason, and storms again, and they're all replaced. Last comes the longest
-// count.
+// Runs the built server with the largest reports that it allows.
 import exec
 import json { Json }
 import web
@@ -14,6 +11,114 @@ data Row is Json { line: Text, offenses: Int, replaced_at: Moment? }
 data Board is Json { lines: List<Row>, next: Text? }
 
 const max_lines = 10_000
+
+// Each of db1's scenes goes on from the one before.
+fn main() {
+  var server = start()
+  lead = log_in()
+  agent = new_agent(lead, "db1")
+
+  first = Clock.now().seconds()
+  names = storm_in_place_of_spare_lines(agent, first)
+
+  _ = exec.stop(server, :kill, 0s)
+  server = start()
+  find_every_hold_kept(lead, agent, first + 1, names)
+
+  give_longest_orders(lead, names)
+  later = max(Clock.now().seconds(), first + 2)
+  masked = storm_under_orders(lead, agent, later)
+  replace_every_device(lead, agent, later + 1, names, masked)
+  send_longest_count(lead, later + 2)
+  remove_full_host(lead)
+  check(exec.stop(server, :term, 10s) is :exited(0), "the server didn't stop cleanly")
+}
+
+// 10,000 new lines with the longest names all storm at once. Returns their names.
+fn storm_in_place_of_spare_lines(agent: web.Client, second: Int) -> List<Text> {
+  idle = agent.post_json<Answer>("/reports", json.encode(idle_lines(second - 1)))
+  check(idle.counted and idle.ignored.is_empty(), "the host wasn't filled")
+
+  (answer, took) = send_timed(agent, storm(second, max_lines + 1))
+  check(took < 1s, "taking every spare line's place took over a second")
+  check(answer.ignored == [max_lines.zero_pad(128)], "a line past the quota wasn't ignored")
+  check(answer.counted and answer.mask.size == max_lines, "a storming line wasn't masked")
+  answer.mask
+}
+
+// After a kill, this shows that the holds were really on the disk.
+fn find_every_hold_kept(lead: web.Client, agent: web.Client, second: Int, names: List<Text>) {
+  check(listed(lead, "board").size == max_lines, "a hold was lost")
+  answer = agent.post_json<Answer>("/reports", json.encode(Report { second, counts: Map() }))
+  check(answer.counted and answer.mask == names, "a line was unmasked early")
+}
+
+// Masks half of the lines and watches the rest, each for the longest reason.
+fn give_longest_orders(lead: web.Client, names: List<Text>) {
+  for index, name in names {
+    order = NewOrder {
+      action: if index % 2 == 0 { "mask" } else { "watch" },
+      reason: "🔥".repeat(200),
+    }
+
+    request = web.Request { method: "PUT", body: :json(json.encode(order)) }
+    _ = lead.request("/hosts/db1/lines/{name}/order", request)
+  }
+}
+
+// Returns the lines to mask.
+fn storm_under_orders(lead: web.Client, agent: web.Client, second: Int) -> List<Text> {
+  (answer, took) = send_timed(agent, storm(second, max_lines))
+
+  // This takes about 0.3 s under --thorough, and three times that without it.
+  check(took < 2s, "counting every order's storm took over 2 seconds")
+  check(answer.counted and answer.mask.size == max_lines / 2, "an order wasn't obeyed")
+  check(listed(lead, "orders").size == max_lines, "an order isn't listed")
+  check(listed(lead, "board").size == max_lines, "a watched line's storm isn't on the board")
+  answer.mask
+}
+
+fn replace_every_device(
+  lead: web.Client,
+  agent: web.Client,
+  second: Int,
+  names: List<Text>,
+  masked: List<Text>,
+) {
+  // Names that the host doesn't have fill the rest of the 2 MB.
+  replaced = names + List.filled_by(85_000, i => "{i}")
+  (answer, took) = send_timed(agent, Report { second, counts: Map(), replaced })
+  check(took < 2s, "starting every line over took over 2 seconds")
+  check(answer.counted and answer.mask == masked, "a replaced line's mask changed")
+  rows = listed(lead, "board")
+  check(rows.size == max_lines, "a replaced line left the board")
+  check(
+    rows.all(row => row.offenses == 0 and row.replaced_at is not none),
+    "a line wasn't replaced",
+  )
+}
+
+// One count's digits fill the 2 MB. This scene has a host of its own.
+fn send_longest_count(lead: web.Client, second: Int) {
+  body: Text = "\{\"second\":{second},\"counts\":\{\"a\":9{"0".repeat(1_999_000)}e-1998995}}"
+  answer = new_agent(lead, "db2").post_json<Answer>("/reports", body)
+  check(answer.mask == ["a"], "the longest count wasn't read")
+  _ = lead.request("/hosts/db2", web.Request { method: "DELETE" })
+}
+
+fn remove_full_host(lead: web.Client) {
+  _ = lead.request("/hosts/db1", web.Request { method: "DELETE" })
+  check(listed(lead, "board").size == 0, "a removed host's line is on the board")
+  check(listed(lead, "orders").size == 0, "a removed host's order is listed")
+}
+
+// The time doesn't include writing the report as JSON.
+fn send_timed(agent: web.Client, report: Report) -> (Answer, Duration) {
+  body = json.encode(report)
+  sent_at = Clock.monotonic()
+  answer = agent.post_json<Answer>("/reports", body)
+  (answer, Clock.monotonic() - sent_at)
+}
 
 fn storm(second: Int, lines: Size) -> Report {
   Report {
@@ -34,75 +139,4 @@ fn listed(person: web.Client, list: Str) -> List<Row> {
     rows.extend(page.lines)
     from = page.next else return rows
   }
-}
-
-fn main() {
-  var server = start()
-  lead = log_in()
-  agent = new_agent(lead, "db1")
-
-  now = Clock.now().seconds()
-  idle = agent.post_json<Answer>("/reports", json.encode(idle_lines(now - 1)))
-  check(idle.counted and idle.ignored.is_empty(), "the host wasn't filled")
-
-  body = json.encode(storm(now, max_lines + 1))
-  sent_at = Clock.monotonic()
-  answer = agent.post_json<Answer>("/reports", body)
-  check(Clock.monotonic() - sent_at < 1s, "replacing every line took over a second")
-  check(answer.ignored == [max_lines.zero_pad(128)], "a line past the quota wasn't ignored")
-  check(answer.counted and answer.mask.size == max_lines, "a storming line wasn't masked")
-
-  // The holds are really on the disk.
-  _ = exec.stop(server, :kill, 0s)
-  server = start()
-  check(listed(lead, "board").size == max_lines, "a hold was lost")
-  later =
-    agent.post_json<Answer>("/reports", json.encode(Report { second: now + 1, counts: Map() }))
-  check(later.counted and later.mask == answer.mask, "a line was unmasked early")
-
-  for index, name in answer.mask {
-    order = NewOrder {
-      action: if index % 2 == 0 { "mask" } else { "watch" },
-      reason: "🔥".repeat(200),
-    }
-
-    request = web.Request { method: "PUT", body: :json(json.encode(order)) }
-    _ = lead.request("/hosts/db1/lines/{name}/order", request)
-  }
-
-  second = max(Clock.now().seconds(), now + 2)
-  again = json.encode(storm(second, max_lines))
-  sent_again_at = Clock.monotonic()
-  ordered = agent.post_json<Answer>("/reports", again)
-
-  // This takes about 0.3 s under --thorough, and three times that without it.
-  check(Clock.monotonic() - sent_again_at < 2s, "counting every order's storm took over 2 seconds")
-  check(ordered.counted and ordered.mask.size == max_lines / 2, "an order wasn't obeyed")
-  check(listed(lead, "orders").size == max_lines, "an order isn't listed")
-  check(listed(lead, "board").size == max_lines, "a watched line's storm isn't on the board")
-
-  // Names that the host doesn't have fill the rest of the 2 MB.
-  replaced = answer.mask + List.filled_by(85_000, i => "{i}")
-  swap = json.encode(Report { second: second + 1, counts: Map(), replaced })
-  swapped_at = Clock.monotonic()
-  swapped = agent.post_json<Answer>("/reports", swap)
-  check(Clock.monotonic() - swapped_at < 2s, "starting every line over took over 2 seconds")
-  check(swapped.counted and swapped.mask == ordered.mask, "a replaced line's mask changed")
-  rows = listed(lead, "board")
-  check(rows.size == max_lines, "a replaced line left the board")
-  check(
-    rows.all(row => row.offenses == 0 and row.replaced_at is not none),
-    "a line wasn't replaced",
-  )
-
-  // One count's digits fill the 2 MB.
-  longest: Text = "\{\"second\":{second + 2},\"counts\":\{\"a\":9{"0".repeat(1_999_000)}e-1998995}}"
-  spelled = new_agent(lead, "db2").post_json<Answer>("/reports", longest)
-  check(spelled.mask == ["a"], "the longest count wasn't read")
-  _ = lead.request("/hosts/db2", web.Request { method: "DELETE" })
-
-  _ = lead.request("/hosts/db1", web.Request { method: "DELETE" })
-  check(listed(lead, "board").size == 0, "a removed host's line is on the board")
-  check(listed(lead, "orders").size == 0, "a removed host's order is listed")
-  check(exec.stop(server, :term, 10s) is :exited(0), "the server didn't stop cleanly")
 }
