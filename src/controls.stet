@@ -129,7 +129,7 @@ fn give_order(
     order = Order { action: new.action, reason: new.reason, by: engineer.name, at: tx.now, until }
     ordered = set_order(edit state, host, line, order)
 
-    // The rows can't show this if it replaces an order that's just the same.
+    // `is_same_board` misses an order that replaces another, and the two may be just the same.
     state.raise_board_version()
     tx.log_after_commit("gave line {line} of {host} a {new.action} order, for {engineer.id}")
     http.json_of(200, board.view((host, line), ordered, state.policy))
