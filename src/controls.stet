@@ -5,11 +5,12 @@ import server/http { Request, Response, SignedIn }
 import server/verbs { Verbs }
 import ./board
 import ./bucket { Amount }
+import ./full_host { find_or_make_line, has_no_place, leaves_other_lines }
 import ./line { Line }
 import ./names { LineName }
 import ./order { Action, Order, Reason }
 import ./policy { Policy }
-import ./state { database, LineKey, State }
+import ./state { database, State }
 
 pub fn add_routes(edit router: http.Router<Text>) {
   router.write("POST /hosts/:host/lines/:line/release", release)
@@ -67,36 +68,11 @@ fn set_own_policy(edit state: State, host: Str, line: Str, policy: Policy) -> Li
   claim if fails { has_no_place(old state, state, host, line) }
   claim leaves_other_lines(old state, state, host, line)
 
-  make_room_for(edit state, host, line)
-  var tuned = state.lines.get((host, line)) else Line.new(policy)
+  // A new line is full by its own policy. With the fleet's tokens, a larger bucket would start low.
+  var tuned = find_or_make_line(edit state, host, line, policy)
   tuned.own_policy = policy
   state.lines.put((host, line), tuned)
   tuned
-}
-
-fn make_room_for(edit state: State, host: Str, line: Str) {
-  if not state.lines.has((host, line)) and state.make_room(host, 1) < 1 {
-    fail error.conflict("A host can have at most 10,000 lines.")
-  }
-}
-
-// **Only a new line is refused,** when its host is full and has no spare line.
-spec fn has_no_place(before: State, after: State, host: Str, line: Str) -> Bool {
-  before.lines.row((host, line)) is none
-    and after.line_count(host) >= 10_000
-    and every name: Text { not after.can_spare((host, name), Set()) }
-}
-
-// **Other lines are left alone,** unless they're spare and the host is full.
-spec fn leaves_other_lines(before: State, after: State, host: Str, line: Str) -> Bool {
-  every key: LineKey {
-    key == (host, line)
-      or after.lines.row(key) == before.lines.row(key)
-      or (key.0 == host
-        and after.lines.row(key) is none
-        and before.can_spare(key, Set())
-        and after.line_count(host) >= 10_000)
-  }
 }
 
 fn untune_line(caller: SignedIn<Text>, request: Request, host: Str, line: Str) -> Response {
@@ -141,8 +117,8 @@ fn set_order(edit state: State, host: Str, line: Str, order: Order) -> Line {
   claim if fails { has_no_place(old state, state, host, line) }
   claim leaves_other_lines(old state, state, host, line)
 
-  make_room_for(edit state, host, line)
-  found = state.lines.get((host, line)) else Line.new(state.policy)
+  // An order gives a new line no policy of its own, so it follows the fleet's.
+  found = find_or_make_line(edit state, host, line, state.policy)
   ordered = found.with_order(found.policy(state.policy), order)
   state.lines.put((host, line), ordered)
   ordered

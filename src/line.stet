@@ -58,16 +58,6 @@ pub fn Line.is_on_board(self) -> Bool {
   @is_masked() or (@order is some(order) and order.storm_seconds > 0)
 }
 
-// Whether forgetting the line would lose nothing. A stored bucket can be larger than the fleet's
-// until its host's next report, and is shown as full if it has that much in it.
-pub fn Line.is_spare(self, fleet_policy: Policy) -> Bool {
-  not @is_held()
-    and @offenses == 0
-    and @own_policy is none
-    and @order is none
-    and @bucket.level >= fleet_policy.capacity
-}
-
 // The line once its device has been swapped. Its record starts over, but a hold and an order stay,
 // since an agent's word isn't enough to end either.
 pub fn Line.replaced(self, policy: Policy, now: Moment) -> Line {

@@ -6,6 +6,7 @@ import server/http { Request, Response, SignedIn }
 import server/rules
 import server/saved_state { Tx }
 import server/verbs { Verbs }
+import ./full_host { add_new_lines, can_forget, line_before, line_count }
 import ./line { Line }
 import ./names { is_line_name }
 import ./policy { Policy }
@@ -98,7 +99,7 @@ fn take_report(edit state: State, edit tx: Tx, host: Str, report: Report) -> Ans
   claim if succeeds {
     every name in result.ignored {
       before.lines.row((host, name)) is none
-        and (not is_line_name(name) or state.line_count(host) >= 10_000)
+        and (not is_line_name(name) or line_count(state, host) >= 10_000)
     }
   }
 
@@ -119,7 +120,7 @@ fn take_report(edit state: State, edit tx: Tx, host: Str, report: Report) -> Ans
   }
 
   // **No line is forgotten needlessly.** The host is full without it.
-  claim state.line_count(host) >= 10_000 or every key: LineKey {
+  claim line_count(state, host) >= 10_000 or every key: LineKey {
     before.lines.row(key) is none or state.lines.row(key) is not none
   }
 
@@ -143,7 +144,7 @@ fn take_report(edit state: State, edit tx: Tx, host: Str, report: Report) -> Ans
   }
 
   // No line is added past the quota, so the store never refuses a report for that.
-  claim state.line_count(host) <= 10_000 or every key: LineKey {
+  claim line_count(state, host) <= 10_000 or every key: LineKey {
     state.lines.row(key) is none or before.lines.row(key) is not none
   }
 
@@ -201,22 +202,10 @@ spec fn must_mask(state: State, key: LineKey) -> Bool {
     and (line.hold is not none or line.order?.action is some(:mask))
 }
 
-// Whether the line is spare, and the report names it in neither way.
-spec fn can_forget(state: State, key: LineKey, report: Report) -> Bool {
-  state.can_spare(key, Set()) and not report.counts.has(key.1) and not report.replaces(key.1)
-}
-
 // The line with a clean record, if it's stored and the report replaces it.
 spec fn started_over(state: State, key: LineKey, report: Report, now: Moment) -> Line? {
   line = try state.lines.row(key)
   if report.replaces(key.1) { line.replaced(line.own_policy else state.policy, now) } else { none }
-}
-
-// The line that a report finds: the stored one, or a new one if this report is the first to name
-// it.
-spec fn line_before(state: State, key: LineKey, report: Report, ignored: [Text]) -> Line? {
-  if state.lines.row(key) is some(line) { return line }
-  if report.counts.has(key.1) and not ignored.has(key.1) { Line.new(state.policy) } else { none }
 }
 
 // The line after a report, which gives it its own count, under its own policy if it has one.
@@ -234,7 +223,7 @@ spec fn stepped(
 
 fn replace_lines(edit state: State, host: Str, names: Set<Text>, now: Moment) {
   spec before = old state
-  claim state.line_count(host) == before.line_count(host)
+  claim line_count(state, host) == line_count(before, host)
   claim every key: LineKey {
     if key.0 == host and names.has(key.1) and before.lines.row(key) is some(line) {
       state.lines.row(key) == some(line.replaced(line.own_policy else state.policy, now))
@@ -260,83 +249,6 @@ fn replace_lines(edit state: State, host: Str, names: Set<Text>, now: Moment) {
   }
 }
 
-// Adds lines in the report's order while there's room or a spare line, and returns those that it
-// couldn't add.
-fn add_new_lines(edit state: State, host: Str, report: Report) -> List<Text> {
-  spec before = old state
-  claim every key: LineKey {
-    if key.0 == host {
-      state.lines.row(key) == line_before(before, key, report, result)
-        or (state.lines.row(key) is none
-          and can_forget(before, key, report)
-          and state.line_count(host) >= 10_000)
-    } else {
-      state.lines.row(key) == before.lines.row(key)
-    }
-  }
-
-  claim every name in result {
-    before.lines.row((host, name)) is none
-      and (not is_line_name(name) or state.line_count(host) >= 10_000)
-  }
-
-  claim if result.any(name => is_line_name(name)) {
-    every name: Text {
-      if can_forget(before, (host, name), report) { state.lines.row((host, name)) is none }
-    }
-  }
-
-  claim every name in result { report.counts.has(name) }
-  claim every name, _ in report.counts {
-    is_line_name(name) or result.has(name) or before.lines.row((host, name)) is not none
-  }
-
-  claim state.line_count(host) <= 10_000 or every key: LineKey {
-    state.lines.row(key) is none or before.lines.row(key) is not none
-  }
-
-  unknown = unknown_lines(state, host, report)
-  usable = unknown.filter(name => is_line_name(name))
-
-  // Most reports add nothing, and needn't have their names gathered.
-  if usable.is_empty() { return unknown }
-  room = state.make_room(host, usable.size, report.names())
-  insert_lines(edit state, host, usable.first_items(room))
-  unknown.filter(name => not state.lines.has((host, name)))
-}
-
-// The lines that the report names and the host doesn't have.
-fn unknown_lines(state: State, host: Str, report: Report) -> List<Text> {
-  claim every name: Text {
-    result.has(name) == (report.counts.has(name) and state.lines.row((host, name)) is none)
-  }
-
-  var unknown = List<Text>()
-  for name, _ in report.counts {
-    if not state.lines.has((host, name)) { unknown.push(name) }
-  }
-
-  unknown
-}
-
-fn insert_lines(edit state: State, host: Str, names: [Text]) {
-  claim state.line_count(host) == (old state).line_count(host) + names.size
-  claim every key: LineKey {
-    state.lines.row(key)
-      == if key.0 == host and names.has(key.1) {
-        some(Line.new(state.policy))
-      } else {
-        (old state).lines.row(key)
-      }
-  }
-
-  for done, name in names {
-    invariant state.line_count(host) == (old state).line_count(host) + done
-
-    state.lines.insert((host, name), Line.new(state.policy))
-  }
-}
-
 fn step_lines(edit state: State, edit tx: Tx, host: Str, report: Report, missed: Size) {
   claim every key: LineKey {
     if key.0 == host and (old state).lines.row(key) is some(line) {
@@ -346,7 +258,7 @@ fn step_lines(edit state: State, edit tx: Tx, host: Str, report: Report, missed:
     }
   }
 
-  claim state.line_count(host) == (old state).line_count(host)
+  claim line_count(state, host) == line_count(old state, host)
 
   // This walks a snapshot, so that each line moves one step from where it was.
   snapshot = copy state.lines

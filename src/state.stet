@@ -44,58 +44,6 @@ pub type State {
 
 pub State is store.Tables
 
-pub spec fn State.line_count(self, host: Str) -> Int { @lines.count_in(:under(host)) }
-
-// Whether the line has no hold, offense, order or policy of its own and is shown with a full
-// bucket, and isn't one that a report names.
-pub spec fn State.can_spare(self, key: LineKey, named: Set<Text>) -> Bool {
-  @lines.row(key) is some(line)
-    and line.hold is none
-    and line.offenses == 0
-    and line.own_policy is none
-    and line.order is none
-    and min(line.bucket.level, @policy.capacity) == @policy.capacity
-    and not named.has(key.1)
-}
-
-// Forgets the host's spare lines, in the order of their names, until it has room for `wanted` more
-// or none is left. It keeps those that are `named` by a report. Returns how many more now fit.
-pub fn State.make_room(edit self, host: Str, wanted: Size, named: Set<Text> = Set()) -> Int {
-  claim result == 10_000 - @line_count(host)
-  claim every key: LineKey {
-    @lines.row(key) == (old self).lines.row(key)
-      or (key.0 == host and @lines.row(key) is none and (old self).can_spare(key, named))
-  }
-
-  // It forgets as many as are needed, and no more.
-  claim result >= wanted or every name: Text { not @can_spare((host, name), named) }
-  claim result <= wanted or identical(@lines, (old self).lines)
-
-  // Counting is slow in a change that edits many lines, so it's done once.
-  var room = 10_000 - @lines.count_under(host)
-  snapshot = copy @lines
-  for entry in snapshot.all().under(host) {
-    invariant room == 10_000 - @line_count(host)
-    invariant room <= wanted or identical(@lines, snapshot)
-    invariant every key: LineKey {
-      if key.0 == host and _rest.rows_left().get(key) is none and (old self).can_spare(key, named) {
-        @lines.row(key) is none
-      } else {
-        @lines.row(key) == snapshot.row(key)
-      }
-    }
-
-    if room >= wanted { break }
-    key = entry.key()
-    if entry.value().is_spare(@policy) and not named.has(key.1) {
-      @lines.remove(key)
-      room += 1
-    }
-  }
-
-  room
-}
-
 pub const database = saved_state.Database<State>.new()
 
 pub State is saved_state.Stored {
