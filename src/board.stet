@@ -1,4 +1,4 @@
-// What engineers watch: the board of masked or storming lines, the orders, and each host's lines.
+// What engineers see: the board of masked or storming lines, the orders, and each host's lines.
 import error
 import json { Json }
 import server/http { Request, SignedIn }
@@ -13,7 +13,7 @@ import ./state { database, LineKey }
 
 pub fn add_routes(edit router: http.Router<Text>) {
   router.read("GET /board", show_board)
-  router.stream("GET /board/events", watch)
+  router.stream("GET /board/events", stream_events)
   router.read("GET /orders", list_orders)
   router.read("GET /hosts/:host/lines", list_lines)
   router.read("GET /hosts/:host/lines/:line", show_line)
@@ -83,7 +83,7 @@ fn list_orders(_: SignedIn<Text>, request: Request, wanted: Wanted) -> Lines {
 }
 
 // Sends `changed` at once, and again whenever the board's version rises.
-fn watch(caller: SignedIn<Text>, edit out: http.Stream, request: Request) {
+fn stream_events(caller: SignedIn<Text>, edit out: http.Stream, request: Request) {
   updates.notify_on_change(request, caller.id, edit out, () => {
     version = database.state().board_version()
 

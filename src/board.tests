@@ -7,7 +7,7 @@ import ./scene {
 
 with scenarios
 
-test "the board lists just the quarantined lines, in pages, and survives a power failure" {
+test "without orders, the board lists just the held lines, in pages, even after a power failure" {
   with_server(() => {
     lead = log_in("lead")
     ann = new_engineer(lead, "ann")
@@ -94,7 +94,7 @@ test "a line whose name has punctuation can be looked up" {
   })
 }
 
-test "a watcher hears when a line is held or released, and not of other reports" {
+test "a subscriber hears when a line is held or released, and not of other reports" {
   with_server(() => {
     lead = log_in("lead")
     var agent = new_agent(lead, "db1")
@@ -112,7 +112,7 @@ test "a watcher hears when a line is held or released, and not of other reports"
   })
 }
 
-test "a watcher hears when one line replaces another, and when a held line's host is removed" {
+test "a subscriber hears when one line replaces another, and when a held line's host is removed" {
   with_server(() => {
     lead = log_in("lead")
     var agent = new_agent(lead, "db1")
@@ -128,7 +128,7 @@ test "a watcher hears when one line replaces another, and when a held line's hos
   })
 }
 
-test "a watcher hears of each order that's given or ends, even off the board" {
+test "a subscriber hears of each order that's given or ends, even off the board" {
   with_server(() => {
     lead = log_in("lead")
     var agent = new_agent(lead, "db1")
@@ -152,7 +152,7 @@ test "a watcher hears of each order that's given or ends, even off the board" {
   })
 }
 
-test "a watcher hears when a masked line is held or released, and not of further storms" {
+test "a subscriber hears when a masked line is held or released, and not of further storms" {
   with_server(() => {
     lead = log_in("lead")
     var agent = new_agent(lead, "db1")
@@ -179,7 +179,7 @@ test "neither a stranger nor an agent sees the board" {
   })
 }
 
-test "a watcher who is removed hears nothing more" {
+test "a subscriber who is removed hears nothing more" {
   with_server(() => {
     lead = log_in("lead")
     ann = new_engineer(lead, "ann")
@@ -193,7 +193,7 @@ test "a watcher who is removed hears nothing more" {
   })
 }
 
-test "a watcher whose session has ended hears nothing more" {
+test "a subscriber whose session has ended hears nothing more" {
   with_server(() => {
     lead = log_in("lead")
     ann = new_engineer(lead, "ann")

@@ -1,4 +1,7 @@
 // What engineers can change: they release lines by hand, tune the policies and give orders.
+//
+// A line's name is `name`, except as a handler's parameter. That has to match the path's `:line`,
+// and renaming that would change the audit log, which records each route's path.
 import error
 import json { Json }
 import server/http { Request, Response, SignedIn }
@@ -10,7 +13,7 @@ import ./line { Line }
 import ./names { LineName }
 import ./order { Action, Order, Reason }
 import ./policy { Policy }
-import ./state { database, State }
+import ./state { database, LineKey, State }
 
 pub fn add_routes(edit router: http.Router<Text>) {
   router.write("POST /hosts/:host/lines/:line/release", release)
@@ -27,14 +30,15 @@ pub fn add_routes(edit router: http.Router<Text>) {
 }
 
 fn release(caller: SignedIn<Text>, request: Request, host: Str, line: Str) -> Response {
+  key: LineKey = (host, line)
   database.write(request, caller, (state, tx) => {
     engineer = tx.members.get(tx.user_id) else fail error.forbidden()
-    held = error.found(state.lines.get((host, line)))
-    freed = held.released_by_hand(held.policy(state.policy), engineer.name, tx.now)
+    found = error.found(state.lines.get(key))
+    freed = found.released_by_hand(found.policy(state.policy), engineer.name, tx.now)
       else fail error.conflict("That line isn't quarantined.", code: "not_held")
-    state.lines.put((host, line), freed)
+    state.lines.put(key, freed)
     tx.log_after_commit("released line {line} of {host} by hand, for {engineer.id}")
-    http.json_of(200, board.view((host, line), freed, state.policy))
+    http.json_of(200, board.view(key, freed, state.policy))
   })
 }
 
@@ -63,15 +67,15 @@ fn tune_line(
   })
 }
 
-fn set_own_policy(edit state: State, host: Str, line: Str, policy: Policy) -> Line {
-  claim if succeeds { state.lines.row((host, line))?.own_policy == some(policy) }
-  claim if fails { has_no_place(old state, state, host, line) }
-  claim leaves_other_lines(old state, state, host, line)
+fn set_own_policy(edit state: State, host: Str, name: Str, policy: Policy) -> Line {
+  claim if succeeds { state.lines.row((host, name))?.own_policy == some(policy) }
+  claim if fails { has_no_place(old state, state, host, name) }
+  claim leaves_other_lines(old state, state, host, name)
 
   // A new line is full by its own policy. With the fleet's tokens, a larger bucket would start low.
-  var tuned = find_or_make_line(edit state, host, line, policy)
+  var tuned = find_or_make_line(edit state, host, name, policy)
   tuned.own_policy = policy
-  state.lines.put((host, line), tuned)
+  state.lines.put((host, name), tuned)
   tuned
 }
 
@@ -112,24 +116,25 @@ fn give_order(
   })
 }
 
-fn set_order(edit state: State, host: Str, line: Str, order: Order) -> Line {
-  claim if succeeds { state.lines.row((host, line))?.order == some(order) }
-  claim if fails { has_no_place(old state, state, host, line) }
-  claim leaves_other_lines(old state, state, host, line)
+fn set_order(edit state: State, host: Str, name: Str, order: Order) -> Line {
+  claim if succeeds { state.lines.row((host, name))?.order == some(order) }
+  claim if fails { has_no_place(old state, state, host, name) }
+  claim leaves_other_lines(old state, state, host, name)
 
   // An order gives a new line no policy of its own, so it follows the fleet's.
-  found = find_or_make_line(edit state, host, line, state.policy)
-  ordered = found.with_order(found.policy(state.policy), order)
-  state.lines.put((host, line), ordered)
+  line = find_or_make_line(edit state, host, name, state.policy)
+  ordered = line.with_order(line.policy(state.policy), order)
+  state.lines.put((host, name), ordered)
   ordered
 }
 
 fn lift_order(caller: SignedIn<Text>, request: Request, host: Str, line: Str) -> Response {
+  key: LineKey = (host, line)
   database.write(request, caller, (state, tx) => {
     engineer = tx.members.get(tx.user_id) else fail error.forbidden()
-    found = error.found(state.lines.get((host, line)))
+    found = error.found(state.lines.get(key))
     if found.order is not none {
-      state.lines.put((host, line), found.without_order())
+      state.lines.put(key, found.without_order())
       tx.log_after_commit("lifted the order on line {line} of {host}, for {engineer.id}")
     }
 

@@ -7,6 +7,9 @@ pub type Action = mask | watch
 
 pub type Reason = Text where 1 <= it.char_count() <= 200, "must be 1 to 200 characters"
 
+// The count stops at the largest Size, which is two billion years of storms.
+const max_storm_seconds = 1 << 56
+
 pub data Order {
   action: Action,
   reason: Reason,
@@ -22,7 +25,5 @@ pub Order is Json { writes_null = true }
 pub fn Order.after_report(self, is_storm: Bool, now: Moment) -> Order? {
   if @until is some(end) and now >= end { return none }
   if not is_storm { return self }
-
-  // The count stops at the largest Size, which is two billion years of storms.
-  Order { ..self, storm_seconds: min(@storm_seconds + 1, 1 << 56) }
+  Order { ..self, storm_seconds: min(@storm_seconds + 1, max_storm_seconds) }
 }
