@@ -1,5 +1,5 @@
 // The Interrupt Storm Quarantine Desk. NOTES.md lists the rules that must always hold, and
-// README.md says what keeps each of them.
+// README.md says what's proved and what's only tested.
 
 import cores
 import settings
