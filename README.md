@@ -311,7 +311,8 @@ An agent changes only its own host, only people tune policies, and only leads ad
 
 ### Only tested
 The proofs about a request begin once it has been read and its host found, and end before the answer is
-written as JSON. The store can still refuse it, as when the disk is full. Only tests check those jobs, and:
+written as JSON. Those three jobs are only tested, and the store can still refuse a request, as when its
+disk is full. These are only tested too:
 - who may use each route, invitations, password links, revoking keys, and which keys are orphaned
 - that neither a stranger nor another host's agent can tell from a reply that a line is held, or that
   someone was invited
